@@ -1,0 +1,53 @@
+fn usual_id(name: Str) -> Text { Naming {}.message_id("spool/new", name) }
+
+test "a retry mark doesn't change a message's id" {
+  name = each(
+    "order-17.eml",
+    "order-17.eml.retry",
+    "order-17.eml.retry2",
+    "order-17.eml.retry-120",
+    "order-17.eml.retry.2",
+    "order-17.eml.retry1.retry2.sending",
+    "order-17.eml.3",
+    "order-17.attempt_4.eml",
+    "order-17-retry2.eml",
+    "order-17_try_2.eml",
+    "order-17.eml:2,S",
+  )
+
+  expect usual_id(name) == "order-17.eml"
+}
+
+test "what only looks like a retry mark is kept" {
+  name = each(
+    "retry",
+    "retry-17.eml",
+    "order-retry-17.eml",
+    "order.17",
+    "17-poetry.eml",
+    "17.entry2",
+    "17..é1",
+    ":2,S",
+  )
+
+  expect usual_id(name) == name
+}
+
+test "a long number after a retry word is the order's, and not a counter" {
+  expect usual_id("order.retry.1001") == "order.1001"
+}
+
+test "the operator's mark cuts off the rest of the name" {
+  naming = Naming { retry_marks: ["#", "@next="] }
+  expect naming.message_id("spool", each("a17", "a17#3", "a17@next=1800000000")) == "a17"
+  expect naming.message_id("spool", "#17") == "#17"
+}
+
+test "the folder is only part of the id if the operator says so" (is_per_folder: Bool) {
+  naming = Naming { is_per_folder }
+  expect (naming.message_id("a", "1.eml") != naming.message_id("b", "1.eml")) == is_per_folder
+}
+
+test "two orders never share an id, however often they're retried" (a: u16, b: u16, tries: u8) {
+  expect (usual_id("order-{a}.eml") == usual_id("order-{b}.eml.retry{tries}")) == (a == b)
+}
