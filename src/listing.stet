@@ -1,0 +1,39 @@
+// One look at the spool, with a file for each message that's waiting.
+import system { FileTime }
+
+// What a rename leaves alone. The inode isn't enough, since ext4 and others hand a delivered
+// message's inode to the very next file that's created.
+pub data Fingerprint { device: Int, inode: Int, size: Int, modified: FileTime }
+
+pub data File { id: Text, folder: Text, name: Text, fingerprint: Fingerprint }
+
+pub fn File.path(self) -> Text { "{@folder}/{@name}" }
+
+pub type Listing {
+  pub readonly files: Map<Text, File> = Map(),
+  ids: Map<Fingerprint, Text> = Map(),
+}
+  // No message is listed twice, whether under one id or as one file with two names.
+  claim every id, file in @files { file.id == id and @ids.get(file.fingerprint) == id }
+
+pub fn Listing.new() -> Listing { Listing {} }
+
+// A message that's renamed during a listing may be seen twice, and the later sighting stands.
+pub fn Listing.add(edit self, take file: File) {
+  _ = @take_by_id(file.id)
+  _ = @take_by_fingerprint(file.fingerprint)
+  @ids[file.fingerprint] = file.id
+  id = copy file.id
+  @files[id] = file
+}
+
+pub fn Listing.take_by_id(edit self, id: Str) -> File? {
+  file = try @files.swap_remove(id)
+  @ids.swap_remove(file.fingerprint)
+  file
+}
+
+pub fn Listing.take_by_fingerprint(edit self, fingerprint: Fingerprint) -> File? {
+  id = try @ids.swap_remove(fingerprint)
+  @files.swap_remove(id)
+}

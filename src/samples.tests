@@ -1,0 +1,25 @@
+// Files and listings for the other modules' tests.
+import system { FileTime }
+import ./listing { File, Fingerprint, Listing }
+import ./naming { Naming }
+
+// Returns a file that was written this many seconds after 1970.
+pub fn file(name: Str, inode: Int, written: Int) -> File {
+  File {
+    id: Naming {}.message_id("spool", name),
+    folder: "spool",
+    name,
+    fingerprint: Fingerprint {
+      device: 1,
+      inode,
+      size: 9,
+      modified: FileTime.from_seconds(written),
+    },
+  }
+}
+
+pub fn listing_of(files: [File]) -> Listing {
+  var found = Listing()
+  for one in files { found.add(one) }
+  found
+}
