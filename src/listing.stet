@@ -15,6 +15,9 @@ pub type Listing {
 }
   // No message is listed twice, whether under one id or as one file with two names.
   claim every id, file in @files { file.id == id and @ids.get(file.fingerprint) == id }
+  claim every fingerprint, id in @ids {
+    @files.get(id) is some(file) and file.fingerprint == fingerprint
+  }
 
 pub fn Listing.new() -> Listing { Listing {} }
 
@@ -27,13 +30,30 @@ pub fn Listing.add(edit self, take file: File) {
   @files[id] = file
 }
 
+pub spec fn Listing.holds(self, file: File) -> Bool { @files.get(file.id) == file }
+
+// Whether this is the listing `before`, less the file that was taken from it, if any.
+pub spec fn Listing.is_rest_of(self, before: Listing, taken: File?) -> Bool {
+  file = taken else return identical(@files, before.files)
+  before.holds(file)
+    and @files.size == before.files.size - 1
+    and every id, other in @files { id != file.id and before.files.get(id) == other }
+}
+
 pub fn Listing.take_by_id(edit self, id: Str) -> File? {
+  claim @is_rest_of(old self, result)
+  claim if result is some(taken) { taken.id == id } else { not @files.has(id) }
+
   file = try @files.swap_remove(id)
   @ids.swap_remove(file.fingerprint)
   file
 }
 
 pub fn Listing.take_by_fingerprint(edit self, fingerprint: Fingerprint) -> File? {
+  claim @is_rest_of(old self, result)
+  claim if result is some(taken) { taken.fingerprint == fingerprint }
+  claim every _, other in @files { other.fingerprint != fingerprint }
+
   id = try @ids.swap_remove(fingerprint)
   @files.swap_remove(id)
 }

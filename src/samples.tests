@@ -1,7 +1,10 @@
 // Files and listings for the other modules' tests.
 import system { FileTime }
+import ./history { History }
 import ./listing { File, Fingerprint, Listing }
 import ./naming { Naming }
+
+pub const today = Moment.from_seconds(100_000)
 
 // Returns a file that was written this many seconds after 1970.
 pub fn file(name: Str, inode: Int, written: Int) -> File {
@@ -22,4 +25,10 @@ pub fn listing_of(files: [File]) -> Listing {
   var found = Listing()
   for one in files { found.add(one) }
   found
+}
+
+pub fn history_of(listings: [List<File>]) -> History {
+  var seen = History()
+  for files in listings { seen.record(listing_of(files), today) }
+  seen
 }

@@ -1,0 +1,47 @@
+import ./samples { file, history_of }
+
+// Gives each message's last name, the listings that it waited in, and how often it was retried.
+fn stories(listings: [List<File>]) -> List<Text> {
+  history_of(listings).messages.map(message => {
+    "{message.file.name} {message.first}-{message.last} x{message.retried_at.size}"
+  })
+}
+
+test "messages stay, depart and arrive" {
+  expect stories([[file("a", 1, 10), file("b", 2, 20)], [file("b", 2, 20), file("c", 3, 30)]])
+    == ["a 0-0 x0", "b 0-1 x0", "c 1-1 x0"]
+}
+
+test "an unchanged file is followed to any name" {
+  expect stories([[file("a", 1, 10)], [file("z", 1, 10)]]) == ["z 0-1 x1"]
+}
+
+test "a rewritten file is followed by its name, and keeps its age" {
+  listings: List<List<File>> = [[file("a", 1, 10)], [file("a.retry1", 2, 20)]]
+  expect stories(listings) == ["a.retry1 0-1 x1"]
+  expect history_of(listings).messages[0].written == Moment.from_seconds(10)
+}
+
+test "a new message that gets a delivered one's inode isn't its retry" {
+  expect stories([[file("a", 1, 10)], [file("b", 1, 20)]]) == ["a 0-0 x0", "b 1-1 x0"]
+}
+
+test "a message that comes back never departed" {
+  back = each(file("z", 1, 10), file("a.retry1", 2, 20), file("a", 1, 10))
+  expect stories([[file("a", 1, 10)], [], [], [back]]) == ["{back.name} 0-3 x1"]
+}
+
+test "a message that's renamed to a delivered one's name is the one that stays" {
+  expect stories([[file("a", 1, 10), file("b", 2, 20)], [file("a", 2, 20)], [file("a", 2, 30)]])
+    == ["a 0-0 x0", "a 0-2 x2"]
+}
+
+test "two messages that swap names are both retried" {
+  expect stories([[file("a", 1, 10), file("b", 2, 20)], [file("b", 1, 10), file("a", 2, 20)]])
+    == ["b 0-1 x1", "a 0-1 x1"]
+}
+
+test "a date in the future isn't taken for an age" {
+  expect history_of([[file("a", 1, 100_060)]]).messages[0].written is not none
+  expect history_of([[file("a", 1, each(100_061, 1 << 60))]]).messages[0].written is none
+}
