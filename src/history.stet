@@ -15,6 +15,8 @@ pub data Message {
   retried_at: List<Size> = [],
 }
 
+pub fn Message.is_waiting(self, listing: Int) -> Bool { @first <= listing <= @last }
+
 pub type History { pub readonly messages: List<Message> = [], pub readonly listings: Size = 0 }
   claim every message in @messages { message.first <= message.last < @listings }
 

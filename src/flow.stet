@@ -1,0 +1,45 @@
+// Counts what came and went between listings.
+import ./history { History, Message }
+
+// Each number is counted by itself, and none is worked out from the others.
+pub type Interval {
+  pub readonly earlier: Size,
+  pub readonly arrived: Size,
+  pub readonly departed: Size,
+  pub readonly retried: Size,
+  pub readonly later: Size,
+}
+  claim @earlier + @arrived - @departed == @later
+
+// Returns the interval after each listing but the last.
+pub fn intervals(seen: History) -> List<Interval> {
+  require seen.listings >= 1
+
+  List.filled_by(seen.listings - 1, start => interval_after(seen.messages, start))
+}
+
+fn interval_after(messages: [Message], start: Size) -> Interval {
+  proved require every message in messages { message.first <= message.last }
+
+  // Only a message that's never seen again has departed.
+  claim result.departed == messages.count(message => message.last == start)
+
+  proof counts_balance(messages, start)
+  Interval {
+    earlier: messages.count(message => message.is_waiting(start)),
+    arrived: messages.count(message => message.first == start + 1),
+    departed: messages.count(message => message.last == start),
+    retried: messages.count(message => message.retried_at.has(Size(start + 1))),
+    later: messages.count(message => message.is_waiting(start + 1)),
+  }
+}
+
+proof fn counts_balance(messages: [Message], start: Size) {
+  require every message in messages { message.first <= message.last }
+  claim messages.count(message => message.is_waiting(start))
+      + messages.count(message => message.first == start + 1)
+      - messages.count(message => message.last == start)
+    == messages.count(message => message.is_waiting(start + 1))
+
+  if messages.size > 0 { counts_balance(messages[..messages.size - 1], start) }
+}
