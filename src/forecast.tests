@@ -1,0 +1,30 @@
+import ./samples { file, history_of }
+
+// Makes a forecast from listings of these sizes, ten seconds apart.
+fn from_counts(counts: [Size]) -> Forecast {
+  listings = counts.map(count => List.filled_by(count, n => file("m{n}", n, n)))
+  intervals =
+    List.filled_by(counts.size - 1, at => { flow.intervals(history_of(listings[at..at + 2]))[0] })
+
+  predict(intervals, intervals.size * 10_000)
+}
+
+test from_counts {
+  [30, 20, 10]             => :draining(10)
+  [4, 1]                   => :draining(4)
+  [30, 35, 25, 26, 21, 20] => :draining(100)
+  [30, 20, 10, 5, 5, 5]    => :stalled
+  [30, 5, 10, 15]          => :stalled
+  [10, 30, 20]             => :growing
+  [0, 1]                   => :growing
+  [10, 20, 10]             => :level
+  [5, 0]                   => :empty
+  [0, 0]                   => :empty
+}
+
+test may_be_chance {
+  0, 1     => false
+  500, 501 => true
+  50, 69   => true
+  50, 70   => false
+}
