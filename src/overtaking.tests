@@ -1,0 +1,49 @@
+import ./listing { File }
+import ./samples { file, history_of }
+
+fn summary(listings: [List<File>]) -> List<Text> {
+  passed_over(history_of(listings))
+    .map(one => "{one.message.file.name}: {one.overtakers} in {one.intervals}")
+}
+
+fn files(numbers: [Int]) -> List<File> { numbers.map(n => file("m{n}", n, n)) }
+
+test "nobody is overtaken when the oldest go first" {
+  expect summary([files([1, 2, 3, 4]), files([2, 3, 4, 5]), files([4, 5])]).is_empty()
+}
+
+test "the most overtaken come first, and once isn't enough" {
+  expect summary([files([1, 2, 3, 4, 5, 6]), files([1, 3, 5, 6]), files([1, 3, 5])])
+    == ["m1: 3 in 2", "m3: 2 in 2"]
+}
+
+test "a message that left in the end isn't reported" {
+  expect summary([files([1, 2, 3]), files([1, 2]), files([1]), []]).is_empty()
+}
+
+test "a rewritten retry keeps its place in line" {
+  retry = file("m1.retry", 9, 50)
+  expect summary([files([1, 2, 3]), [retry, file("m3", 3, 3)], [retry]]) == ["m1.retry: 2 in 2"]
+}
+
+type Small = Int where 0 <= it <= 3
+
+// A message with no date is dated in the future.
+data Stay { first: Small, last: Small, date: Small? } where first <= last
+
+fn Stay.is_younger_than(self, other: Stay) -> Bool {
+  @first > other.first
+    or (@first == other.first and @date is some(a) and other.date is some(b) and a > b)
+}
+
+test "it agrees with comparing every pair" (stays: List<Stay>) {
+  var listings = List.filled(4, List<File>()), expected = List<Text>()
+  for n, stay in stays {
+    for at in stay.first..=stay.last { listings[at].push(file("m{n}", n, stay.date else 999_999)) }
+    ahead = stays.filter(other => other.last < 3 and other.is_younger_than(stay))
+    intervals = Set.of(ahead.map(other => other.last)).size
+    if stay.last == 3 and intervals >= 2 { expected.push("m{n}: {ahead.size} in {intervals}") }
+  }
+
+  expect summary(listings).sorted() == expected.sorted()
+}
