@@ -1,0 +1,116 @@
+// Lists the spool's folders. This is the only module that touches the disk.
+import glob { GitPattern }
+import io
+import system { FileTime, Stat }
+import ./listing { File, Fingerprint, Listing }
+import ./naming { Naming }
+
+// Reading a folder isn't atomic, so a sweep can miss a message that's being renamed. A listing
+// therefore sweeps again until nothing has changed, or this many times if the spool never rests.
+const max_sweeps = 4
+
+data Root { path: Path, stat: Stat }
+
+pub type Spool { roots: List<Root>, ignored: List<GitPattern>, naming: Naming }
+
+pub fn Spool.new(paths: [Path], ignored: [GitPattern], naming: Naming) -> Spool {
+  var roots = List<Root>()
+  for path in paths {
+    stat = io.stat(path) else fail io.error(path, :missing)
+    if stat.kind is not :folder { fail io.error(path, :not_folder) }
+    roots.push(Root { path, stat })
+  }
+
+  Spool { roots, ignored, naming }
+}
+
+pub data Snapshot {
+  found: Listing = Listing(),
+  folder_times: Map<Text, FileTime> = Map(),  // When each folder's names last changed.
+  extra_files: Int = 0,                       // Files that belong to another file's message.
+}
+
+// A listing that's under way. Later sweeps only look up new names, which leaves a rename little
+// time to slip between reading a name and looking it up.
+data Progress {
+  snapshot: Snapshot = Snapshot {},
+  done_names: Map<Text, Set<Text>> = Map(),
+  files_seen: Int = 0,
+  has_news: Bool = false,
+}
+
+// Fails if any folder can't be read, since its messages would look as if they had departed.
+pub fn Spool.list(self) -> Snapshot {
+  var progress = Progress {}
+  for sweep in 0..max_sweeps {
+    progress.has_news = false
+    for root in @roots { @sweep(root, edit progress) }
+    if sweep == 0 {
+      progress.snapshot.extra_files = progress.files_seen - progress.snapshot.found.files.size
+    }
+
+    if not progress.has_news { break }
+  }
+
+  progress.snapshot
+}
+
+fn Spool.sweep(self, root: Root, edit progress: Progress) {
+  top = io.Folder.open_to_read(root.path)
+
+  // A spool that's unmounted leaves an empty folder in its place.
+  if not (top.stat() is some(stat) and stat.is_same_file(root.stat)) {
+    fail io.error(root.path, :changed)
+  }
+
+  var pending = @read_folder(top, "", edit progress)
+  while pending.pop() is some(path) {
+    below = @read_folder(
+      top.subfolder(path),
+      "{path}/",
+      edit progress,
+    ) catch io.Error { reason: :missing, .. } {
+      continue  // Mailers remove subfolders as they empty them.
+    }
+
+    pending.append(below)
+  }
+}
+
+// Adds the folder's messages, and returns its subfolders. `prefix` is its path from the root.
+fn Spool.read_folder(self, folder: io.Folder, prefix: Str, edit progress: Progress) -> List<Text> {
+  var subfolders = List<Text>()
+  place = folder.name.trim_suffix("/")
+  edit done = progress.done_names.get_or_insert(place, Set())
+  for name in folder.list_names() {
+    if name.starts_with(".") or done.has(name) { continue }
+    stat = folder.stat(name) else {
+      progress.has_news = true
+      continue
+    }
+
+    path = "{prefix}{name}"
+    is_ignored = @ignored.any(pattern => pattern.matches(path, stat.kind is :folder))
+    if stat.kind is :folder and not is_ignored {
+      subfolders.push(path)
+      continue
+    }
+
+    done.add(name)
+    if stat.kind is :file and not is_ignored {
+      id = @naming.message_id(place, name)
+      progress.snapshot.found.add(File { id, folder: place, name, fingerprint: fingerprint(stat) })
+      progress.files_seen += 1
+      progress.has_news = true
+    }
+  }
+
+  own = folder.stat() else fail folder.error("", :missing)
+  if progress.snapshot.folder_times.get(place) != own.modified { progress.has_news = true }
+  progress.snapshot.folder_times[place] = own.modified
+  subfolders
+}
+
+fn fingerprint(stat: Stat) -> Fingerprint {
+  Fingerprint { device: stat.device, inode: stat.inode, size: stat.size, modified: stat.modified }
+}

@@ -1,0 +1,73 @@
+import file_details
+import system { FakeDisk }
+import tasks
+
+with Fs, Disk, FileInfo, FileControl = FakeDisk.new()
+
+fn spool_with(files: [Str], ignored: [Str] = []) -> Spool {
+  for path in files { Fs.write_file("spool/{path}", "mail") }
+  patterns = ignored.map(text => GitPattern.parse(text) else panic("the pattern is valid"))
+  Spool(["spool"], patterns, Naming {})
+}
+
+fn paths_in(spool: Spool) -> List<Text> {
+  spool.list().found.files.values().map(file => file.path()).sorted()
+}
+
+test "only regular files that aren't hidden are messages" {
+  spool = spool_with(["a", "deferred/0/b", ".c", ".drafts/d"])
+  file_details.make_symlink("deferred", "spool/link")
+  file_details.make_pipe("spool/wakeup", 0o600)
+  expect paths_in(spool) == ["spool/a", "spool/deferred/0/b"]
+}
+
+test "ignored files and folders are left out, even if they can't be read" {
+  spool = spool_with(["a", "new/b.lock", "sent/c", "new/sent/d"], ["*.lock", "/sent/"])
+  file_details.chmod("spool/sent", 0)
+  expect paths_in(spool) == ["spool/a", "spool/new/sent/d"]
+}
+
+test "a message that can't be opened is still listed" {
+  spool = spool_with(["a"])
+  file_details.chmod("spool/a", 0)
+  expect paths_in(spool) == ["spool/a"]
+}
+
+test "a folder that can't be read or searched fails the listing" {
+  spool = spool_with(["a", "new/b"])
+  file_details.chmod("spool/new", each(0, 0o100, 0o400))
+  expect spool.list() fails io.Error { reason: :denied, .. }
+}
+
+test "a spool that's replaced fails the listing" {
+  spool = spool_with(["a"])
+  io.rename("spool", "elsewhere")
+  io.make_folders("spool")
+  expect spool.list() fails io.Error { reason: :changed, .. }
+}
+
+test "files that share a message are counted" {
+  spool = spool_with(["a", "new/a", "b"])
+  file_details.make_hard_link("spool/b", "spool/c")
+  snapshot = spool.list()
+  expect (snapshot.found.files.size, snapshot.extra_files) == (2, 2)
+}
+
+test "whatever the disk does, a listing is whole or it fails" {
+  spool = spool_with(["a", "new/b", "deferred/0/c"])
+  simulate(() => {
+    paths = paths_in(spool) catch _ { return }
+    expect paths == ["spool/a", "spool/deferred/0/c", "spool/new/b"]
+  })
+}
+
+test "messages that are renamed during a listing are each listed once" {
+  spool = spool_with(["new/a", "deferred/b"])
+  simulate(only: [], () => {
+    _ = tasks.map([0, 1, 2], max_tasks: 3, actor => match actor {
+      0 => { expect paths_in(spool).size == 2 }
+      1 => io.rename("spool/new/a", "spool/deferred/x")
+      else => io.rename("spool/deferred/b", "spool/new/y")
+    })
+  })
+}
