@@ -1,0 +1,104 @@
+// Puts a survey's findings into words.
+import unicode
+import ./flow { Interval }
+import ./forecast
+import ./survey { Survey }
+
+pub fn render(taken: Survey) -> Text {
+  require taken.seen.listings >= 2
+
+  intervals = flow.intervals(taken.seen)
+  elapsed = taken.elapsed_at(intervals.size)
+  sections = [
+    outlook(intervals, elapsed),
+    counts_table(taken, intervals),
+    rates(intervals, elapsed),
+  ]
+
+  sections.join("\n")
+}
+
+fn outlook(intervals: [Interval], elapsed: Duration) -> Text {
+  first = intervals[0].earlier.with_commas()
+  last = intervals[intervals.size - 1].later.with_commas()
+  change = "from {first} to {last} in {time_span(elapsed)}"
+  match forecast.predict(intervals, elapsed.ms()) {
+    :empty => "Empty: the queue went {change}.\n"
+    :growing => "Not draining: the queue grew {change}.\n"
+    :level => "Not draining: the queue went {change}.\n"
+    :stalled => "Not draining: the queue fell {change}, but has stopped shrinking.\n"
+    :draining(seconds) => {
+      arrived = intervals.sum(one => one.arrived)
+      departed = intervals.sum(one => one.departed)
+      doubt = if forecast.may_be_chance(arrived, departed) {
+        ", though so small a fall may be chance"
+      } else {
+        ""
+      }
+
+      "Draining: the queue fell {change}.\n"
+        + "At that rate it will be empty in about {time_span(Duration.from_seconds(seconds))}{doubt}.\n"
+    }
+  }
+}
+
+fn counts_table(taken: Survey, intervals: [Interval]) -> Text {
+  var rows: List<List<Text>> = [
+    ["Time", "Arrived", "Departed", "Retried", "Waiting"],
+    ["0s", "", "", "", intervals[0].earlier.with_commas()],
+  ]
+
+  for index, one in intervals {
+    var row = [one.arrived, one.departed, one.retried, one.later].map(n => n.with_commas())
+    row.insert(0, time_span(taken.elapsed_at(index + 1)))
+    rows.push(row)
+  }
+
+  unicode.format_table(rows, [:right; 5])
+}
+
+fn rates(intervals: [Interval], elapsed: Duration) -> Text {
+  """
+    Arrivals:    {rate(intervals.sum(one => one.arrived), elapsed)}
+    Departures:  {rate(intervals.sum(one => one.departed), elapsed)}
+    Retries:     {rate(intervals.sum(one => one.retried), elapsed)}
+    These leave out any message that came and went between two listings.
+
+    """
+}
+
+fn rate(count: Int, elapsed: Duration) -> Text {
+  per_minute = F64(count) * 60.0 / elapsed.float_seconds()
+  shown = if 0.0 < per_minute < 1.0 {
+    "{(per_minute * 60.0).to_fixed(1)} an hour"
+  } else {
+    "{per_minute.to_fixed(1)} a minute"
+  }
+
+  "{shown} ({count.with_commas()} seen)"
+}
+
+// Shows the two largest units.
+fn time_span(span: Duration) -> Text {
+  seconds = span.seconds()
+  if span < 1s { return "{span.round_down(1ms)}" }
+  if span < 1m { return "{span.round_down(100ms)}" }
+  if span < 1h { return "{seconds / 60}m {seconds % 60}s" }
+  if span < 24h { return "{seconds / 3600}h {seconds / 60 % 60}m" }
+  "{(seconds / 86_400).with_commas()}d {seconds / 3600 % 24}h"
+}
+
+test time_span {
+  0s       => "0s"
+  250400us => "250ms"
+  59.99s   => "59.9s"
+  60s      => "1m 0s"
+  3725s    => "1h 2m"
+  50h      => "2d 2h"
+}
+
+test rate {
+  0, 1h  => "0.0 a minute (0 seen)"
+  2, 1h  => "2.0 an hour (2 seen)"
+  5, 20s => "15.0 a minute (5 seen)"
+}
