@@ -19,6 +19,7 @@ claim never uses files except [
 type Folders = List<cli.File> where it.size > 0
 type Listings = Int where it >= 2, "must be at least 2"
 type Pause = Duration where it >= 1ms, "must be at least 1ms"
+type Top = Size where it >= 1, "must be at least 1"
 type Mark = Text where not it.is_empty(), "can't be empty"
 type Pattern = Text where GitPattern.parse(it) is not none, "isn't a valid pattern"
 
@@ -27,6 +28,7 @@ data Options {
   folders: Folders,
   listings: Listings = 7,   // how many listings to take
   pause: Pause = 5s,        // how long to wait between listings
+  top: Top = 10,            // how many passed-over messages to name
   ignored: List<Pattern>,   // leave out what matches, as in .gitignore: sent/ or '*.lock'
   retry_marks: List<Mark>,  // in a name, this text and all after it may change on a retry
   names_per_folder: Bool,   // files of one name in different folders are different messages
@@ -51,7 +53,7 @@ fn open_spool(options: Options) -> Spool {
 fn run(options: Options) {
   var taken = Survey()
   taken.run(open_spool(options), options.listings, options.pause)
-  io.with_stdout(print => print(report.render(taken)))
+  io.with_stdout(print => print(report.render(taken, options.top)))
 }
 
 fn main() -> u8 {

@@ -39,7 +39,7 @@ fn survey_while(options: Str, mailer: fn(Int)) -> HostProcess {
   process
 }
 
-test "a draining queue gets a finishing time" with scenarios {
+test "the report on a draining queue with one failing message" with scenarios {
   sim.set_max_delay(0ms)  // The report shows measured times.
   with_tool(() => {
     build_backlog(30)
@@ -65,6 +65,15 @@ test "a draining queue gets a finishing time" with scenarios {
       Departures:  30.0 a minute (15 seen)
       Retries:     6.0 a minute (3 seen)
       These leave out any message that came and went between two listings.
+
+      Service order: oldest first.
+        oldest first fits 100% of 85 pairs
+        newest first fits 0% of 85 pairs
+        alphabetically first fits 48% of 85 pairs
+
+      Passed over: 1 message keeps being overtaken.
+      Overtaken by  Intervals  Retries      Age  Message
+                15     3 of 3        3  30m 30s  spool/order-000.eml.retry3
 
       """
   })
@@ -112,6 +121,23 @@ test "each way of not draining is named" with scenarios {
     })
 
     expect process.stdout().starts_with("{headline}\n\n")
+  })
+}
+
+test "a newest-first mailer starves the backlog" with scenarios {
+  with_tool(() => {
+    write_file("spool/two\nlines", "mail")
+    wait(1m)
+    build_backlog(20)
+    output = survey_while("spool --top 1", turn => {
+      if turn > 0 { deliver(15 + turn * 5, 20 + turn * 5) }
+      enqueue(20 + turn * 5, 25 + turn * 5)
+    }).stdout()
+
+    expect output.contains("Service order: newest first.\n")
+    expect output.contains("This counts messages that never moved")
+    expect output.contains("Passed over: 21 messages keep being overtaken.\n")
+    expect output.ends_with("spool/two\u{fffd}lines\nand 20 more (see --top)\n")
   })
 }
 

@@ -1,10 +1,14 @@
 // Puts a survey's findings into words.
+import printf
 import unicode
 import ./flow { Interval }
 import ./forecast
+import ./order { Finding }
+import ./overtaking
 import ./survey { Survey }
 
-pub fn render(taken: Survey) -> Text {
+// `top` is the most passed-over messages to name.
+pub fn render(taken: Survey, top: Size) -> Text {
   require taken.seen.listings >= 2
 
   intervals = flow.intervals(taken.seen)
@@ -13,6 +17,8 @@ pub fn render(taken: Survey) -> Text {
     outlook(intervals, elapsed),
     counts_table(taken, intervals),
     rates(intervals, elapsed),
+    service_order(order.infer(taken.seen)),
+    passed_over(taken, top),
   ]
 
   sections.join("\n")
@@ -76,6 +82,60 @@ fn rate(count: Int, elapsed: Duration) -> Text {
   }
 
   "{shown} ({count.with_commas()} seen)"
+}
+
+fn service_order(finding: Finding) -> Text {
+  conclusion = match finding.verdict {
+    :fits([only]) => "{only.title}"
+    :fits(orders) => orders.map(one => one.title).join(" or ") + " (both fit what was seen)"
+    :none_fits => "not by age, and not alphabetical"
+    :too_little_evidence => return "Service order: too little was seen to tell.\n"
+  }
+
+  var text = "Service order: {conclusion}.\n"
+  for one in finding.evidence {
+    if one.pairs() == 0 { continue }
+    percent = one.agreeing * 100 / one.pairs()
+    text.add("  {one.order.title} fits {percent}% of {one.pairs().with_commas()} pairs\n")
+  }
+
+  if finding.counts_unmoved {
+    text.add("This counts messages that never moved, so it may be wrong if they're stuck.\n")
+  }
+
+  text
+}
+
+fn passed_over(taken: Survey, top: Size) -> Text {
+  found = overtaking.passed_over(taken.seen)
+  if found.is_empty() {
+    return "Passed over: no message was seen to be overtaken repeatedly.\n"
+  }
+
+  var rows: List<List<Text>> = [["Overtaken by", "Intervals", "Retries", "Age", "Message"]]
+  for one in found.first_items(top) {
+    message = one.message
+    watched = taken.elapsed_at(message.last) - taken.elapsed_at(message.first)
+
+    // Whatever its date says, a message is at least as old as the time that it's been watched.
+    age = message.written.map(written => time_span(max(taken.ended - written, watched)))
+    rows.push([
+      one.overtakers.with_commas(),
+      "{one.intervals} of {message.last - message.first}",
+      message.retried_at.size.with_commas(),
+      age else "unknown",
+      printf.replace_control_chars(message.file.path()),
+    ])
+  }
+
+  count = found.size.with_noun("message keeps", "messages keep")
+  var text = "Passed over: {count} being overtaken.\n"
+  text.add(unicode.format_table(rows, [:right, :right, :right, :right, :left]))
+  if found.size > top {
+    text.add("and {(found.size - top).with_commas()} more (see --top)\n")
+  }
+
+  text
 }
 
 // Shows the two largest units.
