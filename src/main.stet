@@ -2,6 +2,8 @@
 import cli
 import glob { GitPattern }
 import io
+import sockets
+import unix
 import ./naming { Naming }
 import ./report
 import ./spool { Spool }
@@ -50,14 +52,30 @@ fn open_spool(options: Options) -> Spool {
   )
 }
 
-fn run(options: Options) {
+// A survey that's cut short still reports on the listings that it finished.
+fn run(options: Options) -> u8 {
+  folders = open_spool(options) catch e { return io.report(1, "spool-survey: {e}") }
+  if Terminal.is_terminal(:error) {
+    Log.line("Taking {options.listings} listings, {options.pause} apart. Ctrl-C reports early.")
+  }
+
   var taken = Survey()
-  taken.run(open_spool(options), options.listings, options.pause)
-  io.with_stdout(print => print(report.render(taken, options.top)))
+  taken.run(folders, options.listings, options.pause) catch e {
+    if e.reason is not :canceled { Log.line("spool-survey: {e}") }
+  }
+
+  finished = taken.seen.listings
+  if finished >= 2 {
+    Console.print(report.render(taken, options.top).trim_suffix("\n"))
+  }
+
+  if finished == options.listings { return 0 }
+  io.report(1, "spool-survey: stopped after {finished} of {options.listings} listings")
 }
 
 fn main() -> u8 {
   options = cli.read<Options>("spool-survey") catch e { return cli.report(e) }
-  run(options) catch e { return io.report(1, "spool-survey: {e}") }
-  0
+  (exit_code, received) = sockets.until_signal([:int, :term], 30s, () => run(options))
+  if received is some(signal) { Signals.exit_with_signal(signal) }
+  exit_code
 }

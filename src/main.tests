@@ -1,7 +1,7 @@
 // These tests run the real main on a simulated machine, where the test plays the mailer.
 import sim
 import server/scenarios {
-  CommandResult, HostProcess, remove_file, run_command, start_command, wait, write_file,
+  CommandResult, HostProcess, main_host, remove_file, run_command, start_command, wait, write_file,
 }
 
 fn with_tool(scene: fn()) {
@@ -170,5 +170,42 @@ test "a spool that isn't a folder exits with 1" with scenarios {
       exit_code: 1,
       stderr: "spool-survey: \"spool/.keep\": it isn't a folder\n",
     }
+  })
+}
+
+test "a folder that becomes unreadable ends the survey, and nothing departs" with scenarios {
+  with_tool(() => {
+    write_file("spool/new/a", "mail")
+    process = survey_while("spool", turn => if turn == 1 {
+      main_host().edit_disk(disk => disk.denied.push("spool/new"))
+    })
+
+    expect process.exit_code() == 1
+    expect process.stdout().starts_with("Not draining: the queue went from 1 to 1 in 10s.\n")
+    expect process.stderr() == """
+      spool-survey: "spool/new": access is denied
+      spool-survey: stopped after 2 of 4 listings
+
+      """
+  })
+}
+
+test "Ctrl-C reports on the listings so far, if there are two" with scenarios {
+  finished = each(1, 2)
+  with_tool(() => {
+    process = start_command("spool -i 10s")
+    wait(10s * finished - 5s)
+    process.signal(:int)
+    expect process.wait_for_exit(1s) == 130
+    expect process.stdout().is_empty() == (finished == 1)
+    expect process.stderr() == "spool-survey: stopped after {finished} of 7 listings\n"
+  })
+}
+
+test "a reader that goes away ends the tool with 141" with scenarios {
+  with_tool(() => {
+    process = start_command("spool")
+    process.close_output()
+    expect process.wait_for_exit(1m) == 141
   })
 }
