@@ -209,3 +209,37 @@ test "a reader that goes away ends the tool with 141" with scenarios {
     expect process.wait_for_exit(1m) == 141
   })
 }
+
+test "mail that passes through unseen gets a note" with scenarios {
+  is_busy = each(true, false)
+  with_tool(() => {
+    enqueue(0, 1)
+    process = survey_while("spool", turn => if is_busy {
+      enqueue(turn + 1, turn + 2)
+      deliver(turn + 1, turn + 2)
+    })
+
+    expect process.stdout().contains("Note: the folders changed") == is_busy
+  })
+}
+
+test "delivered mail that's kept in the spool gets a note, until it's ignored" with scenarios {
+  options = each("spool", "spool --ignore sent/")
+  with_tool(() => {
+    write_file("spool/new/a", "mail")
+    process = survey_while(options, turn => if turn == 0 {
+      write_file("spool/sent/a", "mail")
+      remove_file("spool/new/a")
+    })
+
+    expect process.stdout().contains("but none left") == (options == "spool")
+    expect process.stdout().starts_with("Empty") == (options != "spool")
+  })
+}
+
+test "a name that two folders share gets a note" with scenarios {
+  with_tool(() => {
+    for shop in ["north", "south"] { write_file("spool/{shop}/1001.eml", "mail") }
+    expect run_command("spool").stdout.contains("Note: 1 file was taken to be the same message")
+  })
+}

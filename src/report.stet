@@ -21,7 +21,7 @@ pub fn render(taken: Survey, top: Size) -> Text {
     passed_over(taken, top),
   ]
 
-  sections.join("\n")
+  (sections + cautions(taken, intervals)).join("\n")
 }
 
 fn outlook(intervals: [Interval], elapsed: Duration) -> Text {
@@ -136,6 +136,35 @@ fn passed_over(taken: Survey, top: Size) -> Text {
   }
 
   text
+}
+
+// Points out signs that the numbers above may mislead.
+fn cautions(taken: Survey, intervals: [Interval]) -> List<Text> {
+  var notes = List<Text>()
+  if taken.extra_files > 0 {
+    notes.push("""
+      Note: {taken.extra_files.with_noun("file was", "files were")} taken to be the same message as another file.
+      If each folder numbers its own messages, pass --names-per-folder.
+
+      """)
+  }
+
+  if intervals.any(one => one.departed > 0) { return notes }
+  if intervals.any(one => one.retried > 0) {
+    notes.push("""
+      Note: messages were moved or changed, but none left.
+      If delivered mail is kept in these folders, leave it out with --ignore.
+
+      """)
+  } else if taken.have_folders_changed and intervals.all(one => one.arrived == 0) {
+    notes.push("""
+      Note: the folders changed, though every listing had the same messages.
+      Others may be passing them between listings, which a shorter --interval could show.
+
+      """)
+  }
+
+  notes
 }
 
 // Shows the two largest units.

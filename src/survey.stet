@@ -1,4 +1,5 @@
 // Takes the listings, and keeps what they showed.
+import system { FileTime }
 import tasks
 import ./history { History }
 import ./spool { Spool }
@@ -7,11 +8,14 @@ pub type Survey {
   pub readonly seen: History = History(),
   pub readonly times: List<MonotonicTime> = [],  // When each listing was taken.
   pub readonly ended: Moment,
+  pub readonly extra_files: Int = 0,  // The most files in a listing that shared another's message.
+  pub readonly have_folders_changed: Bool = false,
 }
 
 pub fn Survey.new() -> Survey { Survey { ended: Clock.now() } }
 
 pub fn Survey.run(edit self, folders: Spool, listings: Int, pause: Duration) {
+  var folder_times = Map<Text, FileTime>()
   for index in 0..listings {
     if index > 0 and tasks.sleep(pause) is not :woke { return }
     began = Clock.monotonic()
@@ -20,6 +24,9 @@ pub fn Survey.run(edit self, folders: Spool, listings: Int, pause: Duration) {
     // A large spool takes seconds to list, so rates use measured times and not the pause.
     @times.push(began + (Clock.monotonic() - began) / 2)
     @ended = Clock.now()
+    @extra_files = max(@extra_files, snapshot.extra_files)
+    if index > 0 and snapshot.folder_times != folder_times { @have_folders_changed = true }
+    folder_times = snapshot.folder_times
     @seen.record(snapshot.found, @ended)
   }
 }
