@@ -14,3 +14,8 @@ ln -s spool linked
 
 "$PROGRAM" -n 2 -i 10ms linked > out
 grep -F 'Not draining: the queue went from 4 to 4' out
+
+# A survey that's stopped early still gets its report through a pipe.
+timeout 3 "$PROGRAM" -n 100000 -i 50ms spool 2> err | cat > out
+grep -F 'Not draining: the queue went from 4 to 4' out
+grep -F 'stopped after' err
