@@ -14,15 +14,22 @@ pub type Interval {
 // Returns the interval after each listing but the last.
 pub fn intervals(seen: History) -> List<Interval> {
   require seen.listings >= 1
+  claim result.size == seen.listings - 1
+  claim every start, one in result { describes(one, seen.messages, start) }
 
   List.filled_by(seen.listings - 1, start => interval_after(seen.messages, start))
 }
 
+// Only a message that's never seen again has departed.
+spec fn describes(one: Interval, messages: [Message], start: Int) -> Bool {
+  one.departed == messages.count(message => message.last == start)
+    and one.arrived == messages.count(message => message.first == start + 1)
+    and one.earlier == messages.count(message => message.first <= start <= message.last)
+}
+
 fn interval_after(messages: [Message], start: Size) -> Interval {
   proved require every message in messages { message.first <= message.last }
-
-  // Only a message that's never seen again has departed.
-  claim result.departed == messages.count(message => message.last == start)
+  claim describes(result, messages, start)
 
   proof counts_balance(messages, start)
   Interval {

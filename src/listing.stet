@@ -5,6 +5,10 @@ import system { FileTime }
 // message's inode to the very next file that's created.
 pub data Fingerprint { device: Int, inode: Int, size: Int, modified: FileTime }
 
+pub fn Fingerprint.has_inode_of(self, other: Fingerprint) -> Bool {
+  @device == other.device and @inode == other.inode
+}
+
 pub data File { id: Text, folder: Text, name: Text, fingerprint: Fingerprint }
 
 pub fn File.path(self) -> Text { "{@folder}/{@name}" }
@@ -23,6 +27,12 @@ pub fn Listing.new() -> Listing { Listing {} }
 
 // A message that's renamed during a listing may be seen twice, and the later sighting stands.
 pub fn Listing.add(edit self, take file: File) {
+  // The file is listed, and it only displaces sightings of the same message.
+  claim @holds(old file)
+  claim every id, other in old @files {
+    id == old file.id or other.fingerprint == old file.fingerprint or @holds(other)
+  }
+
   _ = @take_by_id(file.id)
   _ = @take_by_fingerprint(file.fingerprint)
   @ids[file.fingerprint] = file.id
@@ -38,6 +48,7 @@ pub spec fn Listing.is_rest_of(self, before: Listing, taken: File?) -> Bool {
   before.holds(file)
     and @files.size == before.files.size - 1
     and every id, other in @files { id != file.id and before.files.get(id) == other }
+    and every id, other in before.files { id == file.id or @files.get(id) == other }
 }
 
 pub fn Listing.take_by_id(edit self, id: Str) -> File? {

@@ -35,20 +35,29 @@ pub data Snapshot {
 data Progress {
   snapshot: Snapshot = Snapshot {},
   done_names: Map<Text, Set<Text>> = Map(),
-  files_seen: Int = 0,
+  is_first_sweep: Bool = true,
   has_news: Bool = false,
+}
+
+fn Progress.add(edit self, take file: File) {
+  // Meeting the same file again, or its successor in a later sweep, only shows that it has moved.
+  if @is_first_sweep
+      and @snapshot.found.files.get(file.id) is some(other)
+      and not other.fingerprint.has_inode_of(file.fingerprint) {
+    @snapshot.extra_files += 1
+  }
+
+  @snapshot.found.add(file)
+  @has_news = true
 }
 
 // Fails if any folder can't be read, since its messages would look as if they had departed.
 pub fn Spool.list(self) -> Snapshot {
   var progress = Progress {}
   for sweep in 0..max_sweeps {
+    progress.is_first_sweep = sweep == 0
     progress.has_news = false
     for root in @roots { @sweep(root, edit progress) }
-    if sweep == 0 {
-      progress.snapshot.extra_files = progress.files_seen - progress.snapshot.found.files.size
-    }
-
     if not progress.has_news { break }
   }
 
@@ -81,7 +90,7 @@ fn Spool.sweep(self, root: Root, edit progress: Progress) {
 fn Spool.read_folder(self, folder: io.Folder, prefix: Str, edit progress: Progress) -> List<Text> {
   var subfolders = List<Text>()
   place = folder.name.trim_suffix("/")
-  edit done = progress.done_names.get_or_insert(place, Set())
+  var done = progress.done_names.swap_remove(place) else Set()
   for name in folder.list_names() {
     if name.starts_with(".") or done.has(name) { continue }
     stat = folder.stat(name) else {
@@ -99,12 +108,11 @@ fn Spool.read_folder(self, folder: io.Folder, prefix: Str, edit progress: Progre
     done.add(name)
     if stat.kind is :file and not is_ignored {
       id = @naming.message_id(place, name)
-      progress.snapshot.found.add(File { id, folder: place, name, fingerprint: fingerprint(stat) })
-      progress.files_seen += 1
-      progress.has_news = true
+      progress.add(File { id, folder: place, name, fingerprint: fingerprint(stat) })
     }
   }
 
+  progress.done_names[place] = done
   own = folder.stat() else fail folder.error("", :missing)
   if progress.snapshot.folder_times.get(place) != own.modified { progress.has_news = true }
   progress.snapshot.folder_times[place] = own.modified

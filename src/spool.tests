@@ -46,11 +46,11 @@ test "a spool that's replaced fails the listing" {
   expect spool.list() fails io.Error { reason: :changed, .. }
 }
 
-test "files that share a message are counted" {
+test "a second file of one name counts as extra, but a second name of one file does not" {
   spool = spool_with(["a", "new/a", "b"])
   file_details.make_hard_link("spool/b", "spool/c")
   snapshot = spool.list()
-  expect (snapshot.found.files.size, snapshot.extra_files) == (2, 2)
+  expect (snapshot.found.files.size, snapshot.extra_files) == (2, 1)
 }
 
 test "whatever the disk does, a listing is whole or it fails" {
