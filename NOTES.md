@@ -12,3 +12,17 @@
 4. No finishing time is given for a queue that isn't shrinking.
 5. A folder that can't be read is never taken for one that has emptied.
 6. A message is only called passed over if it's still waiting, and younger ones have left before it.
+
+## Other rules
+- Only regular files are messages. Names that begin with a dot are left out, folders too, and no link inside the spool is followed.
+- Hard links to one file are one message, and so are files whose names differ only by retry marks.
+- Any move, rename or change of a waiting file counts as a retry, even a move to a working folder. At most one is counted for a message in an interval.
+- A message that goes missing and comes back counts as waiting all along, and as retried when it returns.
+- A retry counter has at most three digits. A mark that's joined by `-` or `_` is only removed if a digit comes before it, so `order-retry-17` keeps its number.
+- A subfolder that vanishes has emptied. If a folder that the operator named vanishes or is replaced, the survey stops.
+- An order is named if it fits at least 80% of the pairs, and is more than three standard deviations from chance. If a second fits within two points of it, both are named.
+- Order is judged by when each message first departs or is retried. Messages that never moved only count if the others don't settle it, and the report then says so.
+- Alphabetical means by the bytes of the file's name as it was first seen, without its folder.
+- A message is older if an earlier listing had it, or else if its modification time is earlier. One that's dated over a minute ahead has an unknown age, and is no evidence of order.
+- A message is passed over if younger ones departed in at least two intervals. The most overtaken are named first.
+- A finishing time is marked as possibly chance if the fall is within two standard deviations of what the arrivals would cause in a level queue.
