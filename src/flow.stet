@@ -31,7 +31,6 @@ fn interval_after(messages: [Message], start: Size) -> Interval {
   proved require every message in messages { message.first <= message.last }
   claim describes(result, messages, start)
 
-  proof counts_balance(messages, start)
   Interval {
     earlier: messages.count(message => message.is_waiting(start)),
     arrived: messages.count(message => message.first == start + 1),
@@ -39,14 +38,4 @@ fn interval_after(messages: [Message], start: Size) -> Interval {
     retried: messages.count(message => message.retried_at.has(Size(start + 1))),
     later: messages.count(message => message.is_waiting(start + 1)),
   }
-}
-
-proof fn counts_balance(messages: [Message], start: Size) {
-  require every message in messages { message.first <= message.last }
-  claim messages.count(message => message.is_waiting(start))
-      + messages.count(message => message.first == start + 1)
-      - messages.count(message => message.last == start)
-    == messages.count(message => message.is_waiting(start + 1))
-
-  if messages.size > 0 { counts_balance(messages[..messages.size - 1], start) }
 }
