@@ -21,7 +21,7 @@ claim never uses files except [
 type Folders = List<cli.File> where it.size > 0
 type Listings = Int where it >= 2, "must be at least 2"
 type Pause = Duration where it >= 1ms, "must be at least 1ms"
-type Top = Size where it >= 1, "must be at least 1"
+type Top = Int where it >= 1, "must be at least 1"
 type Mark = Text where not it.is_empty(), "can't be empty"
 type Pattern = Text where GitPattern.parse(it) is not none, "isn't a valid pattern"
 

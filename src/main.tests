@@ -158,7 +158,8 @@ test "the options say which files are messages" with scenarios {
 }
 
 test "a wrong command line exits with 2" with scenarios {
-  options = each("", "spool -n 1", "spool -i 0s", "spool -x [", "spool --retry-mark=")
+  options =
+    each("", "spool -n 1", "spool -i 0s", "spool --top 0", "spool -x [", "spool --retry-mark=")
   with_tool(() => { expect run_command(options).exit_code == 2 })
 }
 

@@ -8,7 +8,7 @@ import ./overtaking
 import ./survey { Survey }
 
 // `top` is the most passed-over messages to name.
-pub fn render(taken: Survey, top: Size) -> Text {
+pub fn render(taken: Survey, top: Int) -> Text {
   require taken.seen.listings >= 2
 
   intervals = flow.intervals(taken.seen)
@@ -106,7 +106,7 @@ fn service_order(finding: Finding) -> Text {
   text
 }
 
-fn passed_over(taken: Survey, top: Size) -> Text {
+fn passed_over(taken: Survey, top: Int) -> Text {
   found = overtaking.passed_over(taken.seen)
   if found.is_empty() {
     return "Passed over: no message was seen to be overtaken repeatedly.\n"
