@@ -53,7 +53,7 @@ It exits with 0 after a whole survey, whatever it found, with 1 if a folder coul
 A file is a message that was seen before if either of these holds:
 
 1. It has the same device, inode, size and modification time, whatever its name.
-2. It has the same name, in any folder, apart from retry marks. The built-in marks are `retry`, `try`, `attempt`, `deferred`, `sending` and `processing`, with or without a counter (`17.eml.retry2`, `17-try-2.eml`), a counter after `.eml` or `.msg`, and Maildir's `:2,` flags.
+2. It's a file that wasn't seen before, and has the same name, in any folder, apart from retry marks. The built-in marks are `retry`, `try`, `attempt`, `deferred`, `sending` and `processing`, with or without a counter (`17.eml.retry2`, `17-try-2.eml`), a counter after `.eml` or `.msg`, and Maildir's `:2,` flags.
 
 ## What listings can't show
 
@@ -68,8 +68,8 @@ A listing of a million messages took about 3 seconds, and a survey of them about
 
 Proved:
 
-- In each interval, the earlier count plus the arrivals minus the departures is the later count. When a listing is recorded, as many messages are waiting as it holds.
-- A message is never left as departed while a file with its id (its name without retry marks) or its device, inode, size and time is counted as an arrival. It's only ever followed to such a file.
+- In each interval, the earlier count plus the arrivals minus the departures is the later count. Every file in a listing belongs to a message that's counted as waiting.
+- A message is never counted as departed while a listing has its unchanged file, under whatever name. Nor while a listed file has its id (its name without retry marks), unless that file belongs to another message that was already known.
 - A finishing time is worked out exactly when messages are left and the count fell, both over the whole survey and over its last third. It's the time that the survey's net rate needs to clear them.
 - A message that's called passed over is still waiting in the last listing.
 

@@ -2,7 +2,7 @@ import ./listing { File }
 import ./samples { file, history_of }
 
 type Slot = Int where 0 <= it < 4
-type Step = arrive | deliver(Slot) | rename(Slot) | rewrite(Slot) | list
+type Step = arrive | deliver(Slot) | rename(Slot) | rename_like(Slot, Slot) | rewrite(Slot) | list
 
 // As on ext4, a new file gets the lowest inode that's free.
 fn free_inode(files: [File]) -> Int {
@@ -29,6 +29,14 @@ test "the counts agree with the mailer's own records" (steps: List<Step>) {
       // leave nothing to recognize it by.
       :rename(slot) => if slot < files.size and not retried.has(numbers[slot]) {
         files[slot] = File { ..file("moved{clock}", 0, 0), fingerprint: files[slot].fingerprint }
+        retried.push(numbers[slot])
+      }
+      // Until both have been listed, nothing could tell these two from a message and its retry.
+      :rename_like(slot, other) => if max(slot, other) < files.size
+          and not retried.has(numbers[slot])
+          and [slot, other].all(one => listed.has(numbers[one])) {
+        name = "{files[other].name}.retry{clock % 1000}"
+        files[slot] = File { ..file(name, 0, 0), fingerprint: files[slot].fingerprint }
         retried.push(numbers[slot])
       }
       :rewrite(slot) => if slot < files.size and not retried.has(numbers[slot]) {

@@ -1,5 +1,6 @@
 // Follows each message from one listing to the next. Listings are numbered from 0.
-import ./listing { File, Listing }
+import ./listing { File, Fingerprint }
+import ./matching { Owners, has_namesake, is_listed, is_named_like, keeps }
 
 // How far a file server's clock may run ahead of ours before a file counts as dated in the future.
 const clock_tolerance = 1m
@@ -7,7 +8,8 @@ const clock_tolerance = 1m
 // A message counts as waiting in every listing from `first` to `last`, even one that missed it. So
 // when a missing message comes back, its departure is undone.
 pub data Message {
-  file: File,  // As it was last seen.
+  file: File,                  // As it was last seen.
+  other_ids: List<Text> = [],  // Those of any other names that it had in the same listing.
   first: Size,
   last: Size,
   first_name: Text,
@@ -17,121 +19,110 @@ pub data Message {
 
 pub fn Message.is_waiting(self, listing: Int) -> Bool { @first <= listing <= @last }
 
-pub type History { pub readonly messages: List<Message> = [], pub readonly listings: Size = 0 }
+pub spec fn Message.has_id(self, id: Str) -> Bool {
+  @file.id == id or any other in @other_ids { other == id }
+}
+
+pub type History {
+  pub readonly messages: List<Message> = [],
+  pub readonly listings: Size = 0,
+  owners: Owners = Map(),
+}
   claim every message in @messages { message.first <= message.last < @listings }
+  claim every _, owner in @owners { owner < @messages.size }
+  claim every index, message in @messages { @owners.get(message.file.fingerprint) == index }
+
+spec fn is_owned_below(file: File, owners: Owners, limit: Int) -> Bool {
+  owners.get(file.fingerprint) is some(owner) and owner < limit
+}
 
 pub fn History.new() -> History { History {} }
 
-// The ways to recognize a message, strongest first. Every message gets to try a clue before any
-// tries the next, so that a weak match can't take a file from a strong one.
-type Clue = same_file | same_id | same_id_after_absence
-
-spec fn resembles(a: File, b: File) -> Bool { a.id == b.id or a.fingerprint == b.fingerprint }
-
 // Adds the next listing, which ended at the time `ended`.
-pub fn History.record(edit self, take found: Listing, ended: Moment) {
+pub fn History.record(edit self, found: [File], ended: Moment) {
+  spec known = old @messages.size
   claim @listings == old @listings + 1
+  claim @messages.size >= known
 
-  // As many messages are waiting as were listed.
-  claim @messages.count(message => message.last == old @listings) == old found.files.size
-
-  // A known message is either left as it was, or followed to a listed file that resembles it.
-  claim @messages.size >= old @messages.size
-  claim every index, known in old @messages {
-    is_followed_or_left(known, @messages[index], old found, old @listings)
+  // A file never passes to another message, and every listed file's message is waiting.
+  claim keeps(@owners, old @owners)
+  claim every file in found {
+    @owners.get(file.fingerprint) is some(owner) and @messages[owner].last == old @listings
   }
 
-  // The others are arrivals.
-  claim every index in old @messages.size..@messages.size {
-    @messages[index].first == old @listings and (old found).holds(@messages[index].file)
+  // No message is left as departed while its file is still there, under whatever name. Nor while a
+  // file has its id, unless that's the file of another known message.
+  claim every index, before in old @messages {
+    @messages[index].last == old @listings or every file in found {
+      file.fingerprint != before.file.fingerprint
+        and (not before.has_id(file.id) or is_owned_below(file, @owners, known))
+    }
+  }
+
+  // A known message is only waiting if a listed file was its own already, or has its id.
+  claim every index, before in old @messages {
+    @messages[index].last != old @listings
+      or is_listed(index, old @owners, found)
+      or any file in found { before.has_id(file.id) }
+  }
+
+  claim every index, before in old @messages {
+    is_followed_or_left(before, @messages[index], found, old @listings)
+  }
+
+  // The others are arrivals, whose files were never seen before.
+  claim every index in known..@messages.size {
+    spec message = @messages[index]
+    message.first == old @listings
+      and found.has(message.file)
+      and not (old @owners).has(message.file.fingerprint)
+  }
+
+  // No message is counted twice: an arrival's id is neither another's nor that of a known file.
+  claim every index in known..@messages.size {
+    spec id = @messages[index].file.id
+    (every other in known..index { @messages[other].file.id != id })
+      and every file in found { file.id != id or not (old @owners).has(file.fingerprint) }
+  }
+
+  // A new file is an arrival, unless it has the id of its message or of another of its files.
+  claim every fingerprint, owner in @owners {
+    (old @owners).has(fingerprint)
+      or has_namesake(fingerprint, @owners, found)
+      or if owner < known {
+        is_named_like(fingerprint, (old @messages)[owner], found)
+      } else {
+        @messages[owner].file.fingerprint == fingerprint
+      }
   }
 
   // A retry is never split into a departure and an arrival.
-  claim every gone in 0..old @messages.size {
-    every arrived in old @messages.size..@messages.size {
+  claim every gone in 0..known {
+    every arrived in known..@messages.size {
       @messages[gone].last == old @listings
         or not resembles(@messages[gone].file, @messages[arrived].file)
     }
   }
 
   now = @listings
-  var unclaimed = found
-  proof count_range(@messages, message => message.last == now)
-  follow(edit @messages, edit unclaimed, now, :same_file)
-  follow(edit @messages, edit unclaimed, now, :same_id)
-  follow(edit @messages, edit unclaimed, now, :same_id_after_absence)
-
-  arrivals = unclaimed.files.values().map(file => arrival(file, now, ended))
-  prove arrivals.count(message => message.last == now) == unclaimed.files.size
-  proof count_join(@messages, arrivals, message => message.last == now)
-  @messages.append(arrivals)
+  matching.follow_rewrites(edit @owners, @messages, found, now)
+  arrived = matching.admit(edit @owners, found, @messages.size)
+  @messages.append(arrived.map(position => arrival(found[position], now, ended)))
+  move_to_files(edit @messages, @owners, found, now)
   @listings += 1
 }
 
-spec fn is_followed_or_left(before: Message, after: Message, found: Listing, now: Int) -> Bool {
-  if after.last == now and before.last != now {
-    after.first == before.first and found.holds(after.file) and resembles(before.file, after.file)
+spec fn resembles(a: File, b: File) -> Bool { a.id == b.id or a.fingerprint == b.fingerprint }
+
+spec fn is_followed_or_left(before: Message, after: Message, found: [File], now: Int) -> Bool {
+  if before.last == now {
+    after == Message { ..before, other_ids: after.other_ids }
+  } else if after.last == now {
+    (after.first, after.first_name, after.written)
+        == (before.first, before.first_name, before.written)
+      and found.has(after.file)
   } else {
     after == before
-  }
-}
-
-spec fn is_exhausted(clue: Clue, file: File, unclaimed: Listing) -> Bool {
-  match clue {
-    :same_file => every _, other in unclaimed.files { other.fingerprint != file.fingerprint }
-    :same_id => true  // It skips absent messages, which the next clue covers.
-    :same_id_after_absence => not unclaimed.files.has(file.id)
-  }
-}
-
-// Gives each message that has no file yet the one that this clue leads to, if any.
-fn follow(edit messages: List<Message>, edit unclaimed: Listing, now: Size, clue: Clue) {
-  claim messages.size == old messages.size
-  claim messages.count(message => message.last == now) + unclaimed.files.size
-    == (old messages).count(message => message.last == now) + old unclaimed.files.size
-  claim every id, file in unclaimed.files { (old unclaimed).files.get(id) == file }
-  claim every index, before in old messages {
-    is_followed_or_left(before, messages[index], old unclaimed, now)
-  }
-
-  claim every message in messages {
-    message.last == now or is_exhausted(clue, message.file, unclaimed)
-  }
-
-  for at, edit message in messages {
-    invariant messages.count(each => each.last == now) + unclaimed.files.size
-      == (old messages).count(each => each.last == now) + old unclaimed.files.size
-    invariant every id, left in unclaimed.files { (old unclaimed).files.get(id) == left }
-    invariant every index in 0..at {
-      is_followed_or_left((old messages)[index], messages[index], old unclaimed, now)
-    }
-
-    invariant every index in 0..at {
-      messages[index].last == now or is_exhausted(clue, messages[index].file, unclaimed)
-    }
-
-    invariant every index in at..messages.size { messages[index] == (old messages)[index] }
-
-    if message.last == now { continue }
-    file = take_match(edit unclaimed, message, now, clue) else continue
-    if file != message.file or message.last + 1 < now { message.retried_at.push(now) }
-    message.file = file
-    message.last = now
-  }
-}
-
-fn take_match(edit unclaimed: Listing, message: Message, now: Size, clue: Clue) -> File? {
-  claim unclaimed.is_rest_of(old unclaimed, result)
-  claim if result is some(file) {
-    resembles(message.file, file)
-  } else {
-    is_exhausted(clue, message.file, unclaimed)
-  }
-
-  match clue {
-    :same_file => unclaimed.take_by_fingerprint(message.file.fingerprint)
-    :same_id if message.last + 1 < now => none
-    :same_id | :same_id_after_absence => unclaimed.take_by_id(message.file.id)
   }
 }
 
@@ -140,4 +131,60 @@ fn arrival(file: File, now: Size, ended: Moment) -> Message {
   modified = file.fingerprint.modified.moment()
   written = if modified <= ended + clock_tolerance { modified } else { none }
   Message { file, first: now, last: now, first_name: file.name, written }
+}
+
+// Marks each listed file's message as waiting. If it has several, the latest sighting stands.
+fn move_to_files(edit messages: List<Message>, owners: Owners, found: [File], now: Size) {
+  proved require every _, owner in owners { owner < messages.size }
+  claim messages.size == old messages.size
+  claim every index, before in old messages {
+    is_followed_or_left(before, messages[index], found, now)
+  }
+
+  claim every file in found {
+    owners.get(file.fingerprint) is some(owner) and messages[owner].last == now
+  }
+
+  claim every index, before in old messages {
+    messages[index] == before or is_listed(index, owners, found)
+  }
+
+  claim every index, before in old messages {
+    messages[index].file == before.file or owners.get(messages[index].file.fingerprint) == index
+  }
+
+  for file in reverse found {
+    owner = owners.get(file.fingerprint) else panic("every listed file has a message")
+    messages[owner].see(file, now)
+  }
+}
+
+fn Message.see(edit self, file: File, now: Size) {
+  if @last == now {
+    if file.id != @file.id { @other_ids.push(file.id) }
+    return
+  }
+
+  if file != @file or @last + 1 < now {
+    @retried_at.push(now)
+    @file = file
+  }
+
+  @other_ids.clear()
+  @last = now
+}
+
+// Counts the files that share a message with another of these, which have all been recorded.
+pub fn History.count_extra(self, files: [File]) -> Size {
+  var firsts: List<Size?> = List.filled(@messages.size, none), extra = Set<Fingerprint>()
+  for position, file in files {
+    owner = @owners.get(file.fingerprint) else panic("the file has been recorded")
+    if firsts[owner] is some(first) {
+      if not files[first].fingerprint.has_inode_of(file.fingerprint) { extra.add(file.fingerprint) }
+    } else {
+      firsts[owner] = position
+    }
+  }
+
+  extra.size
 }

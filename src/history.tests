@@ -2,7 +2,8 @@ import ./samples { file, history_of }
 
 // Gives each message's last name, the listings that it waited in, and how often it was retried.
 fn stories(listings: [List<File>]) -> List<Text> {
-  history_of(listings).messages.map(message => {
+  messages = history_of(listings).messages.sorted_by(one => (one.first, one.first_name[..]))
+  messages.map(message => {
     "{message.file.name} {message.first}-{message.last} x{message.retried_at.size}"
   })
 }
@@ -39,6 +40,39 @@ test "a message that's renamed to a delivered one's name is the one that stays" 
 test "two messages that swap names are both retried" {
   expect stories([[file("a", 1, 10), file("b", 2, 20)], [file("b", 1, 10), file("a", 2, 20)]])
     == ["b 0-1 x1", "a 0-1 x1"]
+}
+
+test "an unchanged file that's renamed to look like another's retry is still its own message" {
+  (a, b, c) = (file("a.eml", 1, 10), file("b.eml", 2, 20), file("c.eml", 3, 30))
+  renamed = file("b.eml.retry1", 1, 10)
+  second: List<File> = each([b, renamed, c], [renamed, b, c])
+  expect stories([[a, b, c], second, second])
+    == ["b.eml.retry1 0-2 x1", "b.eml 0-2 x0", "c.eml 0-2 x0"]
+}
+
+test "two messages that came to share an id are both followed through a rewrite" {
+  expect stories([
+    [file("a", 1, 10), file("b", 2, 20)],
+    [file("b", 2, 20), file("b.retry1", 1, 10)],
+    [file("b.retry2", 3, 30), file("b.retry3", 4, 40)],
+  ]).map(story => story.cut(' ').1) == ["0-2 x2", "0-2 x1"]
+}
+
+test "either file of a message that was seen beside its retry is followed to any name" {
+  (old_file, new_file) = (file("a", 1, 10), file("a.retry1", 2, 20))
+  moved = each(file("z", 1, 10), file("z", 2, 20))
+  expect stories([[old_file], [old_file, new_file], [moved]]) == ["z 0-2 x2"]
+}
+
+test "a rewritten file is followed by any of its names" {
+  linked: List<File> = [file("a.retry1", 2, 20), file("z", 2, 20)]
+  expect stories([[file("a", 1, 10)], linked]) == ["z 0-1 x1"]
+  expect stories([linked, [file(each("a.retry2", "z.retry2"), 3, 30)]]).size == 1
+}
+
+test "a name that a message has given up is free for another" {
+  z = file("z", 1, 10)
+  expect stories([[file("a", 1, 10), z], [z], [file("a", 2, 20)]]) == ["z 0-1 x0", "a 2-2 x0"]
 }
 
 test "a date in the future isn't taken for an age" {

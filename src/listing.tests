@@ -1,7 +1,8 @@
-import ./samples { file, listing_of }
+import ./samples { file, history_of }
 
+// Names the messages that a first listing with these files holds.
 fn names(files: [File]) -> List<Text> {
-  listing_of(files).files.values().map(found => found.name).sorted()
+  history_of([files]).messages.map(message => message.file.name).sorted()
 }
 
 test "a file that's seen under two names is listed once" {

@@ -19,6 +19,10 @@ fn deliver(from: Int, to: Int) {
   for number in from..to { remove_file(path_of(number)) }
 }
 
+fn rename(from: Path, to: Path) {
+  main_host().run_function(() => io.rename(from, to) catch e { panic("{e}") })
+}
+
 // Queues a message a minute.
 fn build_backlog(count: Int) {
   for number in 0..count {
@@ -235,6 +239,19 @@ test "delivered mail that's kept in the spool gets a note, until it's ignored" w
 
     expect process.stdout().contains("but none left") == (options == "spool")
     expect process.stdout().starts_with("Empty") == (options != "spool")
+  })
+}
+
+test "a message that's renamed to look like another's retry hasn't departed" with scenarios {
+  with_tool(() => {
+    for name in ["a", "b", "c"] { write_file("spool/{name}.eml", "mail") }
+    output = survey_while("spool", turn => if turn == 2 {
+      rename("spool/a.eml", "spool/b.eml.retry1")
+    }).stdout()
+
+    expect output.starts_with("Not draining: the queue went from 3 to 3 in 30s.\n\n")
+    expect output.contains("Departures:  0.0 a minute (0 seen)\nRetries:     2.0 a minute (1 seen)")
+    expect not output.contains("taken to be the same message")
   })
 }
 

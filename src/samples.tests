@@ -1,7 +1,7 @@
 // Files and listings for the other modules' tests.
 import system { FileTime }
 import ./history { History }
-import ./listing { File, Fingerprint, Listing }
+import ./listing { File, Fingerprint }
 import ./naming { Naming }
 
 pub const today = Moment.from_seconds(100_000)
@@ -21,14 +21,8 @@ pub fn file(name: Str, inode: Int, written: Int) -> File {
   }
 }
 
-pub fn listing_of(files: [File]) -> Listing {
-  var found = Listing()
-  for one in files { found.add(one) }
-  found
-}
-
 pub fn history_of(listings: [List<File>]) -> History {
   var seen = History()
-  for files in listings { seen.record(listing_of(files), today) }
+  for files in listings { seen.record(files, today) }
   seen
 }

@@ -2,7 +2,7 @@
 import glob { GitPattern }
 import io
 import system { FileTime, Stat }
-import ./listing { File, Fingerprint, Listing }
+import ./listing { File, Fingerprint }
 import ./naming { Naming }
 
 // Reading a folder isn't atomic, so a sweep can miss a message that's being renamed. A listing
@@ -25,9 +25,9 @@ pub fn Spool.new(paths: [Path], ignored: [GitPattern], naming: Naming) -> Spool 
 }
 
 pub data Snapshot {
-  found: Listing = Listing(),
+  found: List<File> = [],
+  first_sweep_size: Size = 0,                 // How many of those the first sweep found.
   folder_times: Map<Text, FileTime> = Map(),  // When each folder's names last changed.
-  extra_files: Int = 0,                       // Files that belong to another file's message.
 }
 
 // A listing that's under way. Later sweeps only look up new names, which leaves a rename little
@@ -35,29 +35,19 @@ pub data Snapshot {
 data Progress {
   snapshot: Snapshot = Snapshot {},
   done_names: Map<Text, Set<Text>> = Map(),
-  is_first_sweep: Bool = true,
   has_news: Bool = false,
-}
-
-fn Progress.add(edit self, take file: File) {
-  // Meeting the same file again, or its successor in a later sweep, only shows that it has moved.
-  if @is_first_sweep
-      and @snapshot.found.files.get(file.id) is some(other)
-      and not other.fingerprint.has_inode_of(file.fingerprint) {
-    @snapshot.extra_files += 1
-  }
-
-  @snapshot.found.add(file)
-  @has_news = true
 }
 
 // Fails if any folder can't be read, since its messages would look as if they had departed.
 pub fn Spool.list(self) -> Snapshot {
   var progress = Progress {}
   for sweep in 0..max_sweeps {
-    progress.is_first_sweep = sweep == 0
     progress.has_news = false
     for root in @roots { @sweep(root, edit progress) }
+    if sweep == 0 {
+      progress.snapshot.first_sweep_size = progress.snapshot.found.size
+    }
+
     if not progress.has_news { break }
   }
 
@@ -108,7 +98,8 @@ fn Spool.read_folder(self, folder: io.Folder, prefix: Str, edit progress: Progre
     done.add(name)
     if stat.kind is :file and not is_ignored {
       id = @naming.message_id(place, name)
-      progress.add(File { id, folder: place, name, fingerprint: fingerprint(stat) })
+      progress.snapshot.found.push(File { id, folder: place, name, fingerprint: fingerprint(stat) })
+      progress.has_news = true
     }
   }
 

@@ -1,6 +1,7 @@
 import file_details
 import system { FakeDisk }
 import tasks
+import ./samples { history_of }
 
 with Fs, Disk, FileInfo, FileControl = FakeDisk.new()
 
@@ -11,7 +12,7 @@ fn spool_with(files: [Str], ignored: [Str] = []) -> Spool {
 }
 
 fn paths_in(spool: Spool) -> List<Text> {
-  spool.list().found.files.values().map(file => file.path()).sorted()
+  history_of([spool.list().found]).messages.map(message => message.file.path()).sorted()
 }
 
 test "only regular files that aren't hidden are messages" {
@@ -50,7 +51,9 @@ test "a second file of one name counts as extra, but a second name of one file d
   spool = spool_with(["a", "new/a", "b"])
   file_details.make_hard_link("spool/b", "spool/c")
   snapshot = spool.list()
-  expect (snapshot.found.files.size, snapshot.extra_files) == (2, 1)
+  seen = history_of([snapshot.found])
+  expect (seen.messages.size, seen.count_extra(snapshot.found[..snapshot.first_sweep_size]))
+    == (2, 1)
 }
 
 test "whatever the disk does, a listing is whole or it fails" {

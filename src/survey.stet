@@ -24,10 +24,13 @@ pub fn Survey.run(edit self, folders: Spool, listings: Int, pause: Duration) {
     // A large spool takes seconds to list, so rates use measured times and not the pause.
     @times.push(began + (Clock.monotonic() - began) / 2)
     @ended = Clock.now()
-    @extra_files = max(@extra_files, snapshot.extra_files)
     if index > 0 and snapshot.folder_times != folder_times { @have_folders_changed = true }
     folder_times = snapshot.folder_times
     @seen.record(snapshot.found, @ended)
+
+    // Meeting a file's successor in a later sweep only shows that it has moved.
+    extra_files = @seen.count_extra(snapshot.found[..snapshot.first_sweep_size])
+    @extra_files = max(@extra_files, extra_files)
   }
 }
 
