@@ -11,6 +11,9 @@ pub type Interval {
 }
   claim @earlier + @arrived - @departed == @later
 
+  // No message counts as both retried and departed.
+  claim @retried + @departed <= @earlier
+
 // Returns the interval after each listing but the last.
 pub fn intervals(seen: History) -> List<Interval> {
   require seen.listings >= 1
@@ -20,15 +23,20 @@ pub fn intervals(seen: History) -> List<Interval> {
   List.filled_by(seen.listings - 1, start => interval_after(seen.messages, start))
 }
 
-// Only a message that's never seen again has departed.
+// Only a message that's never seen again has departed. One that's retried is in both listings.
 spec fn describes(one: Interval, messages: [Message], start: Int) -> Bool {
   one.departed == messages.count(message => message.last == start)
     and one.arrived == messages.count(message => message.first == start + 1)
     and one.earlier == messages.count(message => message.first <= start <= message.last)
+    and one.retried == messages.count(message => {
+      message.first <= start < message.last
+        and any listing in message.retried_at { listing == start + 1 }
+    })
 }
 
 fn interval_after(messages: [Message], start: Size) -> Interval {
   proved require every message in messages { message.first <= message.last }
+  proved require every message in messages { message.is_retried_while_waiting() }
   claim describes(result, messages, start)
 
   Interval {

@@ -23,12 +23,18 @@ pub spec fn Message.has_id(self, id: Str) -> Bool {
   @file.id == id or any other in @other_ids { other == id }
 }
 
+// A retry comes after the listing that first had the message, and never after it has departed.
+pub spec fn Message.is_retried_while_waiting(self) -> Bool {
+  every listing in @retried_at { @first < listing <= @last }
+}
+
 pub type History {
   pub readonly messages: List<Message> = [],
   pub readonly listings: Size = 0,
   owners: Owners = Map(),
 }
   claim every message in @messages { message.first <= message.last < @listings }
+  claim every message in @messages { message.is_retried_while_waiting() }
   claim every _, owner in @owners { owner < @messages.size }
   claim every index, message in @messages { @owners.get(message.file.fingerprint) == index }
 
@@ -44,10 +50,13 @@ pub fn History.record(edit self, found: [File], ended: Moment) {
   claim @listings == old @listings + 1
   claim @messages.size >= known
 
-  // A file never passes to another message, and every listed file's message is waiting.
+  // A file never passes to another message. Every listed file's message is waiting, and will be
+  // looked for under that file's id next time.
   claim keeps(@owners, old @owners)
   claim every file in found {
-    @owners.get(file.fingerprint) is some(owner) and @messages[owner].last == old @listings
+    @owners.get(file.fingerprint) is some(owner)
+      and @messages[owner].last == old @listings
+      and @messages[owner].has_id(file.id)
   }
 
   // No message is left as departed while its file is still there, under whatever name. Nor while a
@@ -75,6 +84,7 @@ pub fn History.record(edit self, found: [File], ended: Moment) {
     spec message = @messages[index]
     message.first == old @listings
       and found.has(message.file)
+      and message.first_name == message.file.name
       and not (old @owners).has(message.file.fingerprint)
   }
 
@@ -114,13 +124,21 @@ pub fn History.record(edit self, found: [File], ended: Moment) {
 
 spec fn resembles(a: File, b: File) -> Bool { a.id == b.id or a.fingerprint == b.fingerprint }
 
-spec fn is_followed_or_left(before: Message, after: Message, found: [File], now: Int) -> Bool {
+// A message that's followed keeps its age and its first name. It's retried once if its file has
+// moved or changed, or if the last listing missed it, and otherwise not at all.
+spec fn is_followed_or_left(before: Message, after: Message, found: [File], now: Size) -> Bool {
   if before.last == now {
     after == Message { ..before, other_ids: after.other_ids }
   } else if after.last == now {
     (after.first, after.first_name, after.written)
         == (before.first, before.first_name, before.written)
       and found.has(after.file)
+      and after.retried_at
+        == if after.file == before.file and before.last == now - 1 {
+          before.retried_at
+        } else {
+          before.retried_at + [now]
+        }
   } else {
     after == before
   }
@@ -136,13 +154,16 @@ fn arrival(file: File, now: Size, ended: Moment) -> Message {
 // Marks each listed file's message as waiting. If it has several, the latest sighting stands.
 fn move_to_files(edit messages: List<Message>, owners: Owners, found: [File], now: Size) {
   proved require every _, owner in owners { owner < messages.size }
+  proved require every message in messages { message.last <= now }
   claim messages.size == old messages.size
   claim every index, before in old messages {
     is_followed_or_left(before, messages[index], found, now)
   }
 
   claim every file in found {
-    owners.get(file.fingerprint) is some(owner) and messages[owner].last == now
+    owners.get(file.fingerprint) is some(owner)
+      and messages[owner].last == now
+      and messages[owner].has_id(file.id)
   }
 
   claim every index, before in old messages {
