@@ -85,6 +85,7 @@ pub fn History.record(edit self, found: [File], ended: Moment) {
     message.first == old @listings
       and found.has(message.file)
       and message.first_name == message.file.name
+      and is_dated_by_file(message, ended)
       and not (old @owners).has(message.file.fingerprint)
   }
 
@@ -120,6 +121,11 @@ pub fn History.record(edit self, found: [File], ended: Moment) {
   @messages.append(arrived.map(position => arrival(found[position], now, ended)))
   move_to_files(edit @messages, @owners, found, now)
   @listings += 1
+}
+
+spec fn is_dated_by_file(message: Message, ended: Moment) -> Bool {
+  modified = message.file.fingerprint.modified.moment()
+  if modified > ended + 1m { message.written is none } else { message.written == modified }
 }
 
 spec fn resembles(a: File, b: File) -> Bool { a.id == b.id or a.fingerprint == b.fingerprint }

@@ -26,6 +26,11 @@ test "a rewritten retry keeps its place in line" {
   expect summary([files([1, 2, 3]), [retry, file("m3", 3, 3)], [retry]]) == ["m1.retry: 2 in 2"]
 }
 
+test "a later arrival overtakes, even with an older date, and ties are named oldest first" {
+  expect summary([files([8, 9]), files([8, 9, 1]), files([8, 9, 2]), files([8, 9])])
+    == ["m8: 2 in 2", "m9: 2 in 2"]
+}
+
 type Small = Int where 0 <= it <= 3
 
 // A message with no date is dated in the future.
