@@ -56,6 +56,67 @@ test "a failed attempt shows the order as well as a delivery does" {
   expect infer(history_of(listings)).verdict == :fits([:oldest])
 }
 
+// Judges 1,000 pairs, of which this many fit oldest first, and this many alphabetically first.
+fn verdict_on(oldest: Int, alphabetical: Int, deviation: F64) -> Verdict {
+  fits: List<(Order, Int)> = [
+    (:oldest, oldest),
+    (:newest, 1000 - oldest),
+    (:alphabetical, alphabetical),
+  ]
+  judge(fits.map(((order, agreeing)) => Evidence {
+    order,
+    agreeing,
+    opposing: 1000 - agreeing,
+    variance: deviation * deviation,
+  }))
+}
+
+test "an order has to fit 80% of the pairs" {
+  expect verdict_on(800, 500, 10.0) == :fits([:oldest])
+  expect verdict_on(200, 500, 10.0) == :fits([:newest])
+  expect verdict_on(500, 800, 10.0) == :fits([:alphabetical])
+  expect verdict_on(each(799, 700, 201), 799, 10.0) == :none_fits
+}
+
+test "an order has to be more than three standard deviations from chance" {
+  expect verdict_on(875, 500, 124.0) == :fits([:oldest])
+  expect verdict_on(875, 500, 125.0) == :too_little_evidence
+}
+
+test "the orders are only ruled out if a fit of 80% would have shown" {
+  expect verdict_on(500, 500, 99.0) == :none_fits
+  expect verdict_on(500, 500, 101.0) == :too_little_evidence
+}
+
+test "a second order is named if it fits within two points of the best" {
+  expect verdict_on(900, each(880, 920), 10.0) == :fits([:oldest, :alphabetical])
+  expect verdict_on(900, 879, 10.0) == :fits([:oldest])
+  expect verdict_on(900, 921, 10.0) == :fits([:alphabetical])
+  expect verdict_on(800, 799, 10.0) == :fits([:oldest])
+}
+
+test "a message that an earlier listing had is older, whatever the dates say" {
+  // The first 30 are dated after the others, which are moved in from elsewhere before any is
+  // served.
+  all = backlog(60)
+  line = all[30..] + all[..30]
+  listings = [copy line[..30]] + List.filled_by(6, at => copy line[at * 10..])
+  finding = infer(history_of(listings))
+  expect finding.verdict == :fits([:oldest])
+  expect finding.evidence[0].opposing == 0
+}
+
+test "alphabetical order goes by the name that a message had first" {
+  // The mailer renames each message that it tries, to a name that sorts before the last one's.
+  line = backlog(60).sorted_by(one => one.name[..])
+  tried = List.filled_by(
+    60,
+    n => file("tried{999 - n}", line[n].fingerprint.inode, line[n].fingerprint.inode),
+  )
+  listings = List.filled_by(6, at => tried[..at * 6] + line[at * 6..])
+  expect infer(history_of(listings)).verdict == :fits([:alphabetical])
+}
+
 type Small = Int where 0 <= it <= 3
 
 test "counting pairs in one pass agrees with trying each" (stays: List<(Small, Small, Small)>) {
@@ -78,4 +139,50 @@ test "counting pairs in one pass agrees with trying each" (stays: List<(Small, S
 
   counted = count_pairs(:oldest, waits, 4, (a, b) => a.written < b.written)
   expect (counted.agreeing, counted.opposing) == (agreeing, opposing)
+}
+
+// A message that's listed from `first` to `last` of four listings, and may be renamed in between.
+// One with no date is dated in the future.
+data Stay { first: Small, last: Small, renamed: Small?, date: Small?, name: Small }
+  where first <= last
+
+// The last listing in which it was untouched.
+fn Stay.turn(self) -> Int {
+  if @renamed is some(at) and @first < at <= @last { at - 1 } else { @last }
+}
+
+fn listings_of(stays: [Stay]) -> List<List<File>> {
+  var listings = List.filled(4, List<File>())
+  for n, stay in stays {
+    for at in stay.first..=stay.last {
+      name = if at > stay.turn() { "moved{9 - stay.name}" } else { "m{stay.name}" }
+      one = file(name, n, stay.date else 999_999)
+      listings[at].push(File { ..one, id: "{n}/{name}", folder: "{n}" })
+    }
+  }
+
+  listings
+}
+
+test "the evidence agrees with comparing every pair in the listings" (stays: List<Stay>) {
+  finding = infer(history_of(listings_of(stays)))
+  counted =
+    stays.filter(stay => stay.date is not none and (finding.counts_unmoved or stay.turn() < 3))
+  var older = 0, younger = 0, before = 0, after = 0, twelve_variances = 0
+  for listing in 0..3 {
+    taken = counted.filter(stay => stay.turn() == listing)
+    left = counted.filter(stay => stay.first <= listing < stay.turn())
+    twelve_variances += taken.size * left.size * (taken.size + left.size + 1)
+    for one in taken {
+      age = one.first * 4 + (one.date else 0)
+      older += left.count(other => age < other.first * 4 + (other.date else 0))
+      younger += left.count(other => age > other.first * 4 + (other.date else 0))
+      before += left.count(other => one.name < other.name)
+      after += left.count(other => one.name > other.name)
+    }
+  }
+
+  expect finding.evidence.map(one => (one.order, one.agreeing, one.opposing))
+    == [(:oldest, older, younger), (:newest, younger, older), (:alphabetical, before, after)]
+  expect finding.evidence.all(one => (one.variance * 12.0).round() == F64(twelve_variances))
 }
