@@ -83,6 +83,55 @@ test "the report on a draining queue with one failing message" with scenarios {
   })
 }
 
+test "a slow listing is timed by the clock, at its middle" with scenarios {
+  sim.set_max_delay(0ms)
+  with_tool(() => {
+    enqueue(0, 30)
+    process = start_command("-n 4 -i 10s spool")
+    wait(15s)
+    deliver(0, 5)
+
+    // The third listing begins at 20s and ends at 40s, so the fourth is at 50s. A stalled call
+    // resumes a little late, so it's the pause that sets the end.
+    main_host().set_disk_fault(:stalled("spool"))
+    wait(10s)
+    main_host().pause(15s)
+    main_host().set_disk_fault(:ok)
+    wait(20s)
+    deliver(5, 10)
+    expect process.wait_for_exit(1m) == 0
+    expect process.stdout().starts_with("""
+      Draining: the queue fell from 30 to 20 in 50s.
+      At that rate it will be empty in about 1m 40s.
+
+      Time  Arrived  Departed  Retried  Waiting
+        0s                                   30
+       10s        0         0        0       30
+       30s        0         5        0       25
+       50s        0         5        0       20
+
+      Arrivals:    0.0 a minute (0 seen)
+      Departures:  12.0 a minute (10 seen)
+      """)
+  })
+}
+
+test "setting the date changes no rate, and makes no message younger than the survey"
+    with scenarios {
+  sim.set_max_delay(0ms)
+  with_tool(() => {
+    build_backlog(9)
+    output = survey_while("spool --top 1", turn => {
+      deliver(1 + turn, 2 + turn)
+      if turn == 1 { main_host().move_clock(0s - 1h) }
+    }).stdout()
+
+    expect output.starts_with("Draining: the queue fell from 9 to 6 in 30s.\n")
+    expect output.contains("Departures:  6.0 a minute (3 seen)\n")
+    expect output.ends_with("3 of 3        0  30s  spool/order-000.eml\n")
+  })
+}
+
 type Few = Int where 0 <= it <= 3
 
 test "the printed counts are the mailer's, and only a shrinking queue gets a time" (

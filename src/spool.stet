@@ -40,6 +40,13 @@ data Progress {
 
 // Fails if any folder can't be read, since its messages would look as if they had departed.
 pub fn Spool.list(self) -> Snapshot {
+  claim if succeeds {
+    io.Folder.open_to_read never failed
+      and (every io.Folder.subfolder(_, _) failed e { e.reason is :missing })
+      and (every io.Folder.list_names(_, _) failed e { e.reason is :missing })
+      and (every io.Folder.stat(_, _) failed e { e.reason is :missing })
+  }
+
   var progress = Progress {}
   for sweep in 0..max_sweeps {
     progress.has_news = false

@@ -15,6 +15,13 @@ pub type Survey {
 pub fn Survey.new() -> Survey { Survey { ended: Clock.now() } }
 
 pub fn Survey.run(edit self, folders: Spool, listings: Int, pause: Duration) {
+  // Only a whole listing is recorded, with all of its files, and only once.
+  claim before History.record(_, found, _) {
+    (last Spool.list(_) returned whole and identical(found, whole.found))
+      and Spool.list never failed
+      and History.record.calls.size == Spool.list.calls.size - 1
+  }
+
   var folder_times = Map<Text, FileTime>()
   for index in 0..listings {
     if index > 0 and tasks.sleep(pause) is not :woke { return }
