@@ -1,5 +1,7 @@
 // These tests run the real main on a simulated machine, where the test plays the mailer.
+import file_details
 import sim
+import system { FileTime }
 import server/scenarios {
   CommandResult, HostProcess, main_host, remove_file, run_command, start_command, wait, write_file,
 }
@@ -191,6 +193,27 @@ test "a newest-first mailer starves the backlog" with scenarios {
     expect output.contains("This counts messages that never moved")
     expect output.contains("Passed over: 21 messages keep being overtaken.\n")
     expect output.ends_with("spool/two\u{fffd}lines\nand 20 more (see --top)\n")
+  })
+}
+
+test "a late arrival that's dated in the future is passed over with an unknown age" with scenarios {
+  with_tool(() => {
+    process = start_command("-n 5 -i 10s spool")
+    wait(5s)
+    write_file("spool/stuck", "mail")
+    main_host().run_function(() => {
+      future = FileTime.from_seconds(1 << 33)
+      file_details.set_times("spool/stuck", future, future) catch e { panic("{e}") }
+    })
+
+    for turn in 0..3 {
+      wait(10s)
+      enqueue(turn, turn + 1)
+      if turn > 0 { deliver(turn - 1, turn) }
+    }
+
+    expect process.wait_for_exit(1m) == 0
+    expect process.stdout().ends_with(" 2     2 of 3        0  unknown  spool/stuck\n")
   })
 }
 

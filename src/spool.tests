@@ -74,3 +74,39 @@ test "messages that are renamed during a listing are each listed once" {
     })
   })
 }
+
+test "a subfolder that's removed during a listing has emptied" {
+  spool = spool_with(["a", "deferred/0/b", "new/c"])
+  simulate(only: [], () => {
+    _ = tasks.map([0, 1], max_tasks: 2, actor => match actor {
+      0 => {
+        expect paths_in(spool).filter(path => path != "spool/deferred/0/b")
+          == ["spool/a", "spool/new/c"]
+      }
+      else => io.remove_tree("spool/deferred")
+    })
+  })
+}
+
+test "a subfolder that's renamed during a listing loses no message" {
+  spool = spool_with(["new/a", "new/0/b"])
+  simulate(only: [], () => {
+    _ = tasks.map([0, 1], max_tasks: 2, actor => match actor {
+      0 => { expect paths_in(spool).size == 2 }
+      else => io.rename("spool/new", "spool/active")
+    })
+  })
+}
+
+test "a named folder that vanishes fails the listing" {
+  spool = spool_with(["a"])
+  io.rename("spool", "elsewhere")
+  expect spool.list() fails io.Error { reason: :missing, .. }
+}
+
+test "a file is known by its device, inode, size and time" {
+  spool = spool_with(["a"])
+  stat = io.stat("spool/a") else panic("the file is there")
+  expect spool.list().found[0].fingerprint
+    == Fingerprint { device: stat.device, inode: stat.inode, size: 4, modified: stat.modified }
+}
