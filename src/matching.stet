@@ -50,16 +50,12 @@ fn unlisted(owners: Owners, messages: [Message], found: [File]) -> List<Size> {
 
   var is_found = List.filled(messages.size, false), missing = List<Size>()
   for file in found {
-    invariant is_found.size == messages.size
     invariant every index, flag in is_found { not flag or is_listed(index, owners, found) }
 
     if owners.get(file.fingerprint) is some(owner) { is_found[owner] = true }
   }
 
   for index, flag in is_found {
-    invariant every one in missing { one < messages.size }
-    invariant every one in 0..index { is_found[one] or missing.has(Size(one)) }
-
     if not flag { missing.push(index) }
   }
 
@@ -127,7 +123,6 @@ pub fn admit(edit owners: Owners, found: [File], known: Size) -> List<Size> {
 
   var named = Map<Str, Size>(), arrived = List<Size>()
   for at, file in found {
-    invariant every id, owner in named { is_listed_as(id, owner, owners, found) }
     invariant every earlier in found[..at] {
       not owners.has(earlier.fingerprint) or named.has(earlier.id)
     }

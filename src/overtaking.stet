@@ -47,10 +47,6 @@ proof fn an_overtaker_has_left(message: Message, seen: History) {
 
   counts = overtakers_of(message, seen)
   count_range(counts, count => count > 0)
-  if counts.find_where(count => count > 0) is some(listing) {
-    prove overtakers_after(listing, message, seen.messages) > 0
-    count_range(seen.messages, other => other.last == listing and is_younger(other, message))
-  }
 }
 
 // Returns the worst cases first.
