@@ -333,3 +333,30 @@ test "a name that two folders share gets a note" with scenarios {
     expect run_command("spool").stdout.contains("Note: 1 file was taken to be the same message")
   })
 }
+
+test "the note on a shared name stays after one of the files has gone" with scenarios {
+  with_tool(() => {
+    for shop in ["north", "south"] { write_file("spool/{shop}/1001.eml", "mail") }
+    process = survey_while("spool", turn => if turn == 0 { remove_file("spool/north/1001.eml") })
+    expect process.stdout().contains("Note: 1 file was taken to be the same message")
+  })
+}
+
+test "a rewrite in the middle of a listing is one retry, and no shared name" with scenarios {
+  with_tool(() => {
+    for name in ["a.eml", "slow/b.eml"] { write_file("spool/{name}", "mail") }
+
+    // The second listing has seen a.eml when it stalls, and meets its successor in the next sweep.
+    output = survey_while("spool", turn => if turn == 0 {
+      main_host().set_disk_fault(:stalled("spool/slow"))
+      wait(6s)
+      write_file("spool/a.eml.retry1", "mail, tried again")
+      remove_file("spool/a.eml")
+      main_host().set_disk_fault(:ok)
+    }).stdout()
+
+    rows = output.lines()[4..7].map(line => line.words().list()[1..].join(" "))
+    expect rows == ["0 0 1 2", "0 0 0 2", "0 0 0 2"]
+    expect not output.contains("taken to be the same message")
+  })
+}
