@@ -18,6 +18,7 @@
 - Hard links to one file are one message, and so are files whose names differ only by retry marks, unless they were already listed as different messages. An unchanged file stays with its message for the whole survey.
 - A rewritten file is matched against the names that a message had when it was last listed, and not against older ones.
 - Any move, rename or change of a waiting file counts as a retry, even a move to a working folder. At most one is counted for a message in an interval.
+- A message that has several files or names at once is shown under the one that was listed last, and only a change to that one is a retry.
 - A message that goes missing and comes back counts as waiting all along, and as retried when it returns.
 - A retry counter has at most three digits. A mark that's joined by `-` or `_` is only removed if a digit comes before it, so `order-retry-17` keeps its number.
 - A subfolder that vanishes has emptied. If a folder that the operator named vanishes or is replaced, the survey stops.

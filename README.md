@@ -59,6 +59,7 @@ A file is a message that was seen before if either of these holds:
 
 - A message that comes and goes between two listings is never seen, so the rates are lower bounds. With a newest-first mailer that can be most of the traffic. The time to empty uses the net change, which is unaffected.
 - A retry that both changes the file and gives it an unrelated name looks like a departure and an arrival.
+- Two messages whose names differ only by retry marks are counted as one, unless both were listed before their names came to match.
 - A message that's out of sight throughout the last listing looks departed.
 - Age comes from a file's modification time when it's first seen, so a message that was rewritten before the survey looks younger than it is.
 
@@ -66,13 +67,26 @@ A listing of a million messages took about 3 seconds, and a survey of them about
 
 ## What's proved, and what's tested
 
-Proved:
+Proved, for any listings:
 
-- In each interval, the earlier count plus the arrivals minus the departures is the later count. Every file in a listing belongs to a message that's counted as waiting.
-- A message is never counted as departed while a listing has its unchanged file, under whatever name. Nor while a listed file has its id (its name without retry marks), unless that file belongs to another message that was already known.
+- In each interval, the earlier count plus the arrivals minus the departures is the later count. Every listed file belongs to a message that's counted as waiting, and an unchanged file never passes to another message.
+- A message is never counted as departed while a listing has its unchanged file, under whatever name. Nor while a listed file has its id (a name that it last had, without retry marks), unless that file belongs to another message that was already known.
+- A known message is only found in a listing that has one of its files, or a file with its id. A new file is an arrival unless it shares an id with the message that it joins, or with another of that message's files. No two arrivals in a listing share an id.
+- An interval's retries are the messages that were waiting at both of its ends, and were followed to a moved or changed file or came back after being missed. None of them is among its departures.
 - A finishing time is worked out exactly when messages are left and the count fell, both over the whole survey and over its last third. It's the time that the survey's net rate needs to clear them.
-- A message that's called passed over is still waiting in the last listing.
+- A message is called passed over exactly when it's still waiting, and younger ones departed in at least two intervals. Its counts of overtakers and of intervals are exact, and the most overtaken come first. Its age is that of the listing and the file that it was first seen with, whatever its retries do.
+- A listing fails if a folder or a name can't be read, for any reason but that it has vanished. A listing that failed is never recorded, and one that's recorded has all the files that were found.
+
+These proofs begin with the files that a listing found, and end with the numbers that the report is given. They take each file's id and metadata, and the survey's length, as they come. They don't say that the program never panics.
 
 Checked by the compiler, and by the program's limits as it runs: its only file operations are opening folders, listing names and reading metadata, and it can't write.
 
-Only tested: removing retry marks, listing folders that are changing or unreadable, the service order, who overtook whom, the rates, and printing all of these. One test renames messages under the built program as it runs, and checks with inotify that none is opened. That test needs Python 3.
+Only tested:
+
+- Finding every file, even while the folders change, and stopping if a named folder vanishes or is replaced.
+- Removing retry marks, and choosing a match where several files or messages share an id.
+- Timing the listings, which the rates and the finishing time depend on, and the rates themselves.
+- The service order, against a model that compares every pair, and at the edge of each threshold.
+- The printed report, with its notes and its warning that a fall may be chance.
+
+One test renames messages under the built program as it runs, and checks with inotify that none is opened. That test needs Python 3.
