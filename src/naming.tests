@@ -51,3 +51,8 @@ test "the folder is only part of the id if the operator says so" (is_per_folder:
 test "two orders never share an id, however often they're retried" (a: u16, b: u16, tries: u8) {
   expect (usual_id("order-{a}.eml") == usual_id("order-{b}.eml.retry{tries}")) == (a == b)
 }
+
+test "a name that begins with msg or eml has no extension for a counter to follow" {
+  name = each("msg.17", "eml.17")
+  expect usual_id(name) == name
+}
