@@ -56,3 +56,11 @@ test "a name that begins with msg or eml has no extension for a counter to follo
   name = each("msg.17", "eml.17")
   expect usual_id(name) == name
 }
+
+// Any word may begin a name, even one that would be a mark or an extension further on.
+const first_words = retry_words + mail_extensions + ["order"]
+
+test "messages that are numbered after one word keep their numbers" (number: u16) {
+  name = each(first_words) + each(".", "-", "_", "") + "{number}" + each("", ".eml", ".msg")
+  expect usual_id(name) == name
+}
