@@ -39,7 +39,7 @@ fn without_retry_words(name: Str) -> Text {
 
     if index > 0 { id.push('.') }
     id.add(without_retry_suffix(part))
-    may_be_counter = mail_extensions.any(extension => extension == part)
+    may_be_counter = index > 0 and mail_extensions.any(extension => extension == part)
   }
 
   id
