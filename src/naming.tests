@@ -64,3 +64,12 @@ test "messages that are numbered after one word keep their numbers" (number: u16
   name = each(first_words) + each(".", "-", "_", "") + "{number}" + each("", ".eml", ".msg")
   expect usual_id(name) == name
 }
+
+test "a mark is removed after another mark, and after the extension" {
+  expect usual_id(each("17-retry1-retry2.eml", "17.eml.retry1-sending", "17.eml_retry2"))
+    == "17.eml"
+}
+
+test "the operator's mark is removed from a name that also begins with it" {
+  expect Naming { retry_marks: ["#"] }.message_id("spool", "#17#2") == "#17"
+}
