@@ -73,3 +73,26 @@ test "a mark is removed after another mark, and after the extension" {
 test "the operator's mark is removed from a name that also begins with it" {
   expect Naming { retry_marks: ["#"] }.message_id("spool", "#17#2") == "#17"
 }
+
+type Separator = dot | dash | underscore
+type WordIndex = Int where 0 <= it < retry_words.size
+type Counter = Int where 0 <= it <= 999
+data Mark { separator: Separator, word: WordIndex, counter: Counter? }
+
+fn Mark.spelled(self) -> Text {
+  counter = @counter.map(number => "{number}") else ""
+  "{[".", "-", "_"][Int(@separator)]}{retry_words[@word]}{counter}"
+}
+
+test "any run of marks leaves a numbered message its id" (inner: List<Mark>, outer: List<Mark>) {
+  (stem, extension) = (each("17", "order-17", "17.order"), each("", ".eml"))
+  before = inner.map(mark => mark.spelled()).join("")
+  after = outer.map(mark => mark.spelled()).join("")
+  expect usual_id("{stem}{before}{extension}{after}") == "{stem}{extension}"
+}
+
+test "adding the operator's mark to any name leaves its id" (start: Text, rest: Text) {
+  naming = Naming { retry_marks: ["#"] }
+  name = each("#", "a", "é") + start
+  expect naming.message_id("spool", "{name}#{rest}") == naming.message_id("spool", name)
+}
