@@ -15,6 +15,8 @@ pub data Naming {
 
 // Returns what stays the same in a message's name through all of its retries.
 pub fn Naming.message_id(self, folder: Str, name: Str) -> Text {
+  require not name.is_empty()
+
   var kept = before_mark(name, maildir_flags)
   for mark in @retry_marks { kept = before_mark(kept, mark) }
   id = without_retry_words(kept)
@@ -25,20 +27,21 @@ pub fn Naming.message_id(self, folder: Str, name: Str) -> Text {
 fn before_mark(name: Str, mark: Str) -> Str {
   from name
 
-  (before, _) = name.cut_text(mark)
-  if before.is_empty() { name } else { before }
+  at = name.bytes[1..].find_bytes(mark) else return name
+  name.first_bytes(1 + at)
 }
 
 fn without_retry_words(name: Str) -> Text {
   var id = "", may_be_counter = false
-  for index, part in name.split('.').list() {
+  for index, whole in name.split('.').list() {
+    part = without_retry_suffixes(whole, has_digit(id))
     if index > 0 and (before_retry_word(part) == "" or (may_be_counter and is_counter(part))) {
       may_be_counter = true
       continue
     }
 
     if index > 0 { id.push('.') }
-    id.add(without_retry_suffix(part))
+    id.add(part)
     may_be_counter = index > 0 and mail_extensions.any(extension => extension == part)
   }
 
@@ -46,11 +49,16 @@ fn without_retry_words(name: Str) -> Text {
 }
 
 // Turns order-17-retry2 into order-17. In order-retry-17 the number is all that tells one message
-// from another, so the suffix only goes if a digit is left.
-fn without_retry_suffix(part: Str) -> Str {
-  before = before_retry_word(part) else return part
-  stem = without_separator(before)
-  if stem.size < before.size and stem.bytes.any(byte => byte.is_digit()) { stem } else { part }
+// from another, so a suffix only goes if a digit is left, in this part or an earlier one.
+fn without_retry_suffixes(part: Str, follows_digit: Bool) -> Str {
+  var kept: Str = part
+  while before_retry_word(kept) is some(before) {
+    stem = without_separator(before)
+    if stem.size == before.size or not (follows_digit or has_digit(stem)) { break }
+    kept = stem
+  }
+
+  kept
 }
 
 // If the part ends in a retry word, with or without a counter, returns what comes before the word.
@@ -64,6 +72,8 @@ fn before_retry_word(part: Str) -> Str? {
 }
 
 fn without_separator(text: Str) -> Str { text.strip_suffix("-") else text.trim_suffix("_") }
+
+fn has_digit(text: Str) -> Bool { text.bytes.any(byte => byte.is_digit()) }
 
 fn is_counter(part: Str) -> Bool {
   1 <= part.size <= max_counter_digits and part.bytes.all(byte => byte.is_digit())
