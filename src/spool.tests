@@ -110,3 +110,10 @@ test "a file is known by its device, inode, size and time" {
   expect spool.list().found[0].fingerprint
     == Fingerprint { device: stat.device, inode: stat.inode, size: 4, modified: stat.modified }
 }
+
+test "a spool that's removed and made again fails the listing" {
+  spool = spool_with(["a"])
+  io.remove_tree("spool")
+  io.make_folders("spool")
+  expect spool.list() fails io.Error { reason: :changed, .. }
+}
