@@ -117,3 +117,27 @@ test "a spool that's removed and made again fails the listing" {
   io.make_folders("spool")
   expect spool.list() fails io.Error { reason: :changed, .. }
 }
+
+type Upheaval = remove | make | move_away | move_back
+
+test "a listing succeeds just if the folder is the one that the survey began with" (
+  upheavals: List<Upheaval>,
+) {
+  spool = spool_with(["a"])
+  for upheaval in upheavals {
+    (is_here, is_away) = (io.exists("spool"), io.exists("away"))
+    match upheaval {
+      :remove => io.remove_tree("spool")
+      :make => io.make_folders("spool")
+      :move_away => if is_here and not is_away { io.rename("spool", "away") }
+      :move_back => if is_away and not is_here { io.rename("away", "spool") }
+    }
+
+    // Only the first folder has a message in it.
+    if io.exists("spool/a") {
+      expect paths_in(spool) == ["spool/a"]
+    } else {
+      expect spool.list() fails io.Error { reason: :missing | :changed, .. }
+    }
+  }
+}
