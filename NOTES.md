@@ -21,7 +21,7 @@
 - A message that has several files or names at once is shown under the one that was listed last, and only a change to that one is a retry.
 - A message that goes missing and comes back counts as waiting all along, and as retried when it returns.
 - A retry counter has at most three digits. A mark that's joined by `-` or `_` is only removed if a digit comes before it, so `order-retry-17` keeps its number.
-- A subfolder that vanishes has emptied. If a folder that the operator named vanishes or is replaced, the survey stops.
+- A subfolder that vanishes has emptied. If a folder that the operator named vanishes or is replaced, the survey stops. It's held open meanwhile, so its disk can only be unmounted lazily.
 - An order is named if it fits at least 80% of the pairs, and is more than three standard deviations from chance. If a second fits within two points of it, both are named.
 - Order is judged by when each message first departs or is retried. Messages that never moved only count if the others don't settle it, and the report then says so.
 - Alphabetical means by the bytes of the file's name as it was first seen, without its folder.

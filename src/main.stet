@@ -11,7 +11,6 @@ import ./survey { Survey }
 
 // No message is opened, claimed or changed. The program only opens folders, and looks at names.
 claim never uses files except [
-  io.stat,
   io.Folder.open_to_read,
   io.Folder.subfolder,
   io.Folder.list_names,

@@ -9,16 +9,17 @@ import ./naming { Naming }
 // therefore sweeps again until nothing has changed, or this many times if the spool never rests.
 const max_sweeps = 4
 
-data Root { path: Path, stat: Stat }
+// The folder is held open, or one that replaced it could be given the same inode.
+data Root { path: Path, stat: Stat, held: io.Folder }
 
 pub type Spool { roots: List<Root>, ignored: List<GitPattern>, naming: Naming }
 
 pub fn Spool.new(paths: [Path], ignored: [GitPattern], naming: Naming) -> Spool {
   var roots = List<Root>()
   for path in paths {
-    stat = io.stat(path) else fail io.error(path, :missing)
-    if stat.kind is not :folder { fail io.error(path, :not_folder) }
-    roots.push(Root { path, stat })
+    held = io.Folder.open_to_read(path)
+    stat = held.stat() else fail io.error(path, :missing)
+    roots.push(Root { path, stat, held })
   }
 
   Spool { roots, ignored, naming }
