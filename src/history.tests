@@ -79,3 +79,9 @@ test "a date in the future isn't taken for an age" {
   expect history_of([[file("a", 1, 100_060)]]).messages[0].written is not none
   expect history_of([[file("a", 1, each(100_061, 1 << 60))]]).messages[0].written is none
 }
+
+test "a retry that's seen beside the old file, and then moves on, is still a retry" {
+  (old_file, retry, moved) = (file("a", 1, 10), file("a.retry1", 2, 20), file("z", 2, 20))
+  expect stories([[old_file], [old_file, retry, moved], [moved]]) == ["z 0-2 x1"]
+  expect stories([[old_file, retry, moved], [moved]]) == ["z 0-1 x0"]
+}
