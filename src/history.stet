@@ -96,6 +96,13 @@ pub fn History.record(edit self, found: [File], ended: Moment) {
       and every file in found { file.id != id or not (old @owners).has(file.fingerprint) }
   }
 
+  // Nor was an arrival listed under any other name that has a known file's id.
+  claim every file in found {
+    is_owned_below(file, @owners, known) or every other in found {
+      other.id != file.id or not (old @owners).has(other.fingerprint)
+    }
+  }
+
   // A new file is an arrival, unless it has the id of its message or of another of its files.
   claim every fingerprint, owner in @owners {
     (old @owners).has(fingerprint)

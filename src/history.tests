@@ -85,3 +85,25 @@ test "a retry that's seen beside the old file, and then moves on, is still a ret
   expect stories([[old_file], [old_file, retry, moved], [moved]]) == ["z 0-2 x1"]
   expect stories([[old_file, retry, moved], [moved]]) == ["z 0-1 x0"]
 }
+
+type Move = rename | rewrite
+
+// A later sweep adds each new name to the listing, which keeps the earlier ones too.
+test "a message is one message, however it moves during a listing" (
+  moves: List<Move>,
+  is_known: Bool,
+) {
+  var sightings: List<File> = [file("a", 0, 0)], latest = sightings[0]
+  for turn, move in moves {
+    latest = match move {
+      :rename => File { ..file("moved{turn}", 0, 0), fingerprint: latest.fingerprint }
+      :rewrite => file("{latest.name}.retry", turn + 1, turn + 1)
+    }
+
+    sightings.push(latest)
+  }
+
+  before = if is_known { copy sightings[..1] } else { List<File>() }
+  messages = history_of([before, sightings, [latest]]).messages
+  expect messages.map(message => (message.file, message.last)) == [(latest, 2)]
+}
