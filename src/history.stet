@@ -1,6 +1,6 @@
 // Follows each message from one listing to the next. Listings are numbered from 0.
 import ./listing { File, Fingerprint }
-import ./matching { Owners, has_namesake, is_listed, is_named_like, keeps }
+import ./matching { Owners, has_namesake, is_listed, is_named_like, is_owned_below, keeps }
 
 // How far a file server's clock may run ahead of ours before a file counts as dated in the future.
 const clock_tolerance = 1m
@@ -37,10 +37,6 @@ pub type History {
   claim every message in @messages { message.is_retried_while_waiting() }
   claim every _, owner in @owners { owner < @messages.size }
   claim every index, message in @messages { @owners.get(message.file.fingerprint) == index }
-
-spec fn is_owned_below(file: File, owners: Owners, limit: Int) -> Bool {
-  owners.get(file.fingerprint) is some(owner) and owner < limit
-}
 
 pub fn History.new() -> History { History {} }
 

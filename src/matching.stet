@@ -117,6 +117,7 @@ pub fn admit(edit owners: Owners, found: [File], known: Size) -> List<Size> {
   claim keeps(owners, old owners)
   claim every file in found { owners.has(file.fingerprint) }
   claim are_arrivals(result, known, owners, old owners, found)
+  claim every file in found { has_joined(file, known, owners, old owners, found) }
   claim every fingerprint, owner in owners {
     is_explained(fingerprint, owner, result, known, owners, old owners, found)
   }
@@ -128,6 +129,20 @@ pub fn admit(edit owners: Owners, found: [File], known: Size) -> List<Size> {
     }
 
     if owners.get(file.fingerprint) is some(owner) { named[file.id] = owner }
+  }
+
+  // Any of a file's names can join it to a message, so all are tried before one is an arrival.
+  for at, file in found {
+    invariant keeps(owners, old owners)
+    invariant every _, owner in owners { owner < known }
+    invariant every id, owner in named { is_listed_as(id, owner, owners, found) }
+    invariant every one in found { not (old owners).has(one.fingerprint) or named.has(one.id) }
+    invariant every earlier in found[..at] { has_joined(earlier, known, owners, old owners, found) }
+    invariant every fingerprint, owner in owners {
+      is_explained(fingerprint, owner, arrived, known, owners, old owners, found)
+    }
+
+    _ = join(file, edit owners, edit named)
   }
 
   // A file that's renamed during a listing may be seen twice, and the later name stands.
@@ -142,17 +157,26 @@ pub fn admit(edit owners: Owners, found: [File], known: Size) -> List<Size> {
       is_explained(fingerprint, owner, arrived, known, owners, old owners, found)
     }
 
-    if owners.has(file.fingerprint) { continue }
-    if named.get(file.id) is some(owner) {
-      owners[file.fingerprint] = owner
-    } else {
-      owners[file.fingerprint] = known + arrived.size
-      named[file.id] = known + arrived.size
-      arrived.push(position)
-    }
+    if join(file, edit owners, edit named) { continue }
+    owners[file.fingerprint] = known + arrived.size
+    named[file.id] = known + arrived.size
+    arrived.push(position)
   }
 
   arrived
+}
+
+// If either the file or its id has a message, gives it to the other too, unless that has its own.
+fn join(file: File, edit owners: Owners, edit named: Map<Str, Size>) -> Bool {
+  from file
+
+  if owners.get(file.fingerprint) is some(owner) {
+    _ = named.get_or_insert(file.id, owner)
+  } else {
+    owners[file.fingerprint] = named.get(file.id) else return false
+  }
+
+  true
 }
 
 // The rest of this file defines terms for the claims.
@@ -163,6 +187,10 @@ pub spec fn keeps(after: Owners, before: Owners) -> Bool {
 
 spec fn owns(index: Int, file: File, owners: Owners) -> Bool {
   owners.get(file.fingerprint) is some(owner) and owner == index
+}
+
+pub spec fn is_owned_below(file: File, owners: Owners, limit: Int) -> Bool {
+  owners.get(file.fingerprint) is some(owner) and owner < limit
 }
 
 pub spec fn is_listed(index: Int, owners: Owners, found: [File]) -> Bool {
@@ -231,6 +259,12 @@ spec fn is_drawn_from(candidates: Candidates, found: [File]) -> Bool {
 
 spec fn is_listed_as(id: Str, index: Int, owners: Owners, found: [File]) -> Bool {
   any file in found { file.id == id and owns(index, file, owners) }
+}
+
+// The file belongs to a known message, or else no known file has its id.
+spec fn has_joined(file: File, known: Int, owners: Owners, before: Owners, found: [File]) -> Bool {
+  is_owned_below(file, owners, known)
+    or every other in found { other.id != file.id or not before.has(other.fingerprint) }
 }
 
 // Each is a new file, whose id is neither another arrival's nor that of a known message's file.
