@@ -1,0 +1,88 @@
+// In these tests the mailer acts at the worst moment: after the survey has read the folder's names,
+// and before it looks them up.
+import io
+import system { At, FakeDisk }
+import ./flow
+import ./naming { Naming }
+
+const backlog = 4
+
+type Slot = Int where 0 <= it < backlog
+type Action = retry(Slot) | rewrite(Slot)
+
+// Takes one turn for each time that the folder is read.
+type Mailer {
+  turns: List<List<Action>>,
+  names: List<Text> = List.filled_by(backlog, slot => "m{slot}"),
+  reads: Int = 0,
+  actions: Int = 0,
+}
+
+fn Mailer.act(edit self, action: Action) {
+  match action {
+    :retry(slot) => @move(slot, @retry_name(slot))
+    :rewrite(slot) => @replace(slot, @retry_name(slot))
+  }
+
+  @actions += 1
+}
+
+fn Mailer.retry_name(self, slot: Slot) -> Text { "{@names[slot].cut('.').0}.retry{@actions}" }
+
+fn Mailer.move(edit self, slot: Slot, take name: Text) {
+  io.rename("spool/{@names[slot]}", "spool/{name}")
+  @names[slot] = name
+}
+
+// The new file has a size of its own, so it's never mistaken for one whose inode it got.
+fn Mailer.replace(edit self, slot: Slot, take name: Text) {
+  io.remove("spool/{@names[slot]}")
+  io.save("spool/{name}", "mail".repeat(2 + @actions))
+  @names[slot] = name
+}
+
+Mailer is Fs {
+  forward begin,
+    read,
+    write,
+    list_with_stat,
+    stat_path,
+    prefetch,
+    mkdir,
+    mkdir_above,
+    rename,
+    remove
+
+  fn list(edit self, at: At) -> Fs.list {
+    names = Fs.list(at)
+    turn = copy (@turns.get(@reads) else [])
+    @reads += 1
+    for action in turn {
+      @act(action) catch e { panic("{e}") }
+    }
+
+    names
+  }
+}
+
+with Fs, Disk, FileInfo, FileControl = FakeDisk.new()
+
+// A listing reads the folder twice if nothing changes, and four times at most.
+fn survey_with(turns: [List<Action>], listings: Int) -> Survey {
+  for slot in 0..backlog { Fs.write_file("spool/m{slot}", "mail") }
+  var taken = Survey()
+  with Fs = Mailer { turns } { taken.run(Spool(["spool"], [], Naming {}), listings, 10s) }
+  taken
+}
+
+fn times(count: Size, action: Action) -> List<List<Action>> { List.filled(count, [action]) }
+
+const quiet_listing = List.filled(2, List<Action>())
+
+test "a message that's retried faster than it can be looked up hasn't departed" {
+  [interval] = flow.intervals(survey_with(quiet_listing + times(4, :retry(0)), 2).seen) else {
+    panic("two listings have one interval")
+  }
+
+  expect (interval.departed, interval.retried, interval.later) == (0, 1, 4)
+}
