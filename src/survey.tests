@@ -86,3 +86,10 @@ test "a message that's retried faster than it can be looked up hasn't departed" 
 
   expect (interval.departed, interval.retried, interval.later) == (0, 1, 4)
 }
+
+type Turn = List<Action> where it.size <= 4
+
+test "nothing departs while the mailer only retries" (turns: [Turn; 12]) {
+  intervals = flow.intervals(survey_with(turns.map(turn => copy turn[..]), 3).seen)
+  expect intervals.all(one => one.departed == 0)
+}
