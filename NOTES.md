@@ -20,6 +20,7 @@
 - Any move, rename or change of a waiting file counts as a retry, even a move to a working folder. At most one is counted for a message in an interval.
 - A message that has several files or names at once is shown under the one that was listed last, and only a change to that one is a retry.
 - A message that goes missing and comes back counts as waiting all along, and as retried when it returns.
+- A name that's gone before it can be looked up still keeps a known message waiting: the last one that had that name, apart from retry marks. It's never an arrival.
 - A retry counter has at most three digits. A mark that's joined by `-` or `_` is only removed if a digit comes before it, so `order-retry-17` keeps its number.
 - A subfolder that vanishes has emptied. If a folder that the operator named vanishes or is replaced, the survey stops. It's held open meanwhile, so its disk can only be unmounted lazily.
 - An order is named if it fits at least 80% of the pairs, and is more than three standard deviations from chance. If a second fits within two points of it, both are named.

@@ -1,5 +1,5 @@
 // Follows each message from one listing to the next. Listings are numbered from 0.
-import ./listing { File, Fingerprint }
+import ./listing { File, Fingerprint, Glimpses }
 import ./matching { Owners, has_namesake, is_listed, is_named_like, is_owned_below, keeps }
 
 // How far a file server's clock may run ahead of ours before a file counts as dated in the future.
@@ -202,6 +202,88 @@ fn Message.see(edit self, file: File, now: Size) {
 
   @other_ids.clear()
   @last = now
+}
+
+// Adds the names that the latest listing couldn't look up. A message that's retried faster than
+// that is never among the listed files, though its name shows that it was waiting.
+pub fn History.add_glimpses(edit self, glimpses: Glimpses) {
+  require @listings >= 1
+  claim @listings == old @listings and @messages.size == old @messages.size
+
+  // If a known message has a name's id, a message with that id is waiting.
+  claim every before in old @messages {
+    not glimpses.has(before.file.id)
+      or any one in @messages { one.file.id == before.file.id and one.last == @listings - 1 }
+  }
+
+  // Nothing else changes, and no age does.
+  claim every index, before in old @messages {
+    is_glimpsed_or_left(before, @messages[index], glimpses, @listings - 1)
+  }
+
+  if glimpses.is_empty() { return }
+  keep_holders(edit @messages, latest_holders(@messages, glimpses), glimpses, @listings - 1)
+}
+
+spec fn is_glimpsed_or_left(
+  before: Message,
+  after: Message,
+  glimpses: Glimpses,
+  now: Size,
+) -> Bool {
+  after == before
+    or (glimpses.has(before.file.id)
+      and after.last == now
+      and (after.file.id, after.file.fingerprint) == (before.file.id, before.file.fingerprint)
+      and is_followed_or_left(before, after, [after.file], now))
+}
+
+fn keep_holders(
+  edit messages: List<Message>,
+  holders: Map<Text, Size>,
+  glimpses: Glimpses,
+  now: Size,
+) {
+  proved require every message in messages { message.last <= now }
+  claim messages.size == old messages.size
+  claim every index, before in old messages {
+    is_glimpsed_or_left(before, messages[index], glimpses, now)
+      and (holders.get(before.file.id) != index or messages[index].last == now)
+  }
+
+  for index, edit message in messages {
+    if message.last == now or holders.get(message.file.id) != index { continue }
+    glimpse = glimpses.get(message.file.id) else panic("only a glimpsed id has a holder")
+    message.see(File { ..message.file, folder: glimpse.folder, name: glimpse.name }, now)
+  }
+}
+
+// For each of these ids, the message that had it last. Many may have left under one working name.
+fn latest_holders(messages: [Message], glimpses: Glimpses) -> Map<Text, Size> {
+  claim every message in messages {
+    is_held(message.file.id, result, messages) or not glimpses.has(message.file.id)
+  }
+
+  var holders = Map<Text, Size>()
+  for index, message in messages {
+    invariant every id, holder in holders { holder < index and messages[holder].file.id == id }
+    invariant every earlier in messages[..index] {
+      holders.has(earlier.file.id) or not glimpses.has(earlier.file.id)
+    }
+
+    if not glimpses.has(message.file.id) { continue }
+    if holders.get(message.file.id) is some(other) and messages[other].last >= message.last {
+      continue
+    }
+
+    holders[message.file.id] = index
+  }
+
+  holders
+}
+
+spec fn is_held(id: Text, holders: Map<Text, Size>, messages: [Message]) -> Bool {
+  holders.get(id) is some(holder) and holder < messages.size and messages[holder].file.id == id
 }
 
 // Counts the files that share a message with another of these, which have all been recorded.

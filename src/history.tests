@@ -1,3 +1,4 @@
+import ./listing { Glimpse }
 import ./samples { file, history_of }
 
 // Gives each message's last name, the listings that it waited in, and how often it was retried.
@@ -106,4 +107,13 @@ test "a message is one message, however it moves during a listing" (
   before = if is_known { copy sightings[..1] } else { List<File>() }
   messages = history_of([before, sightings, [latest]]).messages
   expect messages.map(message => (message.file, message.last)) == [(latest, 2)]
+}
+
+test "a name that couldn't be looked up keeps only the message that had it last" {
+  (first, second) = (file("work", 1, 10), file("work", 2, 20))
+  var seen = history_of([[first, file("b", 2, 20), file("c", 3, 30)], [second], []])
+  seen.add_glimpses(Map.of_pairs([("work", Glimpse { folder: "spool", name: "work.retry1" })]))
+  messages = seen.messages.sorted_by(one => one.first_name[..])
+  expect messages.map(one => "{one.file.name} {one.last} x{one.retried_at.size}")
+    == ["work.retry1 2 x2", "c 0 x0", "work 0 x0"]
 }

@@ -13,3 +13,9 @@ pub fn Fingerprint.has_inode_of(self, other: Fingerprint) -> Bool {
 pub data File { id: Text, folder: Text, name: Text, fingerprint: Fingerprint }
 
 pub fn File.path(self) -> Text { "{@folder}/{@name}" }
+
+// A name that a folder had, but that was gone before it could be looked up.
+pub data Glimpse { folder: Text, name: Text }
+
+// The latest for each id.
+pub type Glimpses = Map<Text, Glimpse>

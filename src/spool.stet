@@ -2,7 +2,7 @@
 import glob { GitPattern }
 import io
 import system { FileTime, Stat }
-import ./listing { File, Fingerprint }
+import ./listing { File, Fingerprint, Glimpse, Glimpses }
 import ./naming { Naming }
 
 // Reading a folder isn't atomic, so a sweep can miss a message that's being renamed. A listing
@@ -27,7 +27,8 @@ pub fn Spool.new(paths: [Path], ignored: [GitPattern], naming: Naming) -> Spool 
 
 pub data Snapshot {
   found: List<File> = [],
-  first_sweep_size: Size = 0,                 // How many of those the first sweep found.
+  first_sweep_size: Size = 0,  // How many of those the first sweep found.
+  glimpses: Glimpses = Map(),
   folder_times: Map<Text, FileTime> = Map(),  // When each folder's names last changed.
 }
 
@@ -91,13 +92,20 @@ fn Spool.read_folder(self, folder: io.Folder, prefix: Str, edit progress: Progre
   var done = progress.done_names.swap_remove(place) else Set()
   for name in folder.list_names() {
     if name.starts_with(".") or done.has(name) { continue }
+    path = "{prefix}{name}"
     stat = folder.stat(name) else {
+      if not @ignores(path, is_folder: false) {
+        progress.snapshot.glimpses[@naming.message_id(place, name)] = Glimpse {
+          folder: place,
+          name,
+        }
+      }
+
       progress.has_news = true
       continue
     }
 
-    path = "{prefix}{name}"
-    is_ignored = @ignored.any(pattern => pattern.matches(path, stat.kind is :folder))
+    is_ignored = @ignores(path, stat.kind is :folder)
     if stat.kind is :folder and not is_ignored {
       subfolders.push(path)
       continue
@@ -116,6 +124,10 @@ fn Spool.read_folder(self, folder: io.Folder, prefix: Str, edit progress: Progre
   if progress.snapshot.folder_times.get(place) != own.modified { progress.has_news = true }
   progress.snapshot.folder_times[place] = own.modified
   subfolders
+}
+
+fn Spool.ignores(self, path: Str, is_folder: Bool) -> Bool {
+  @ignored.any(pattern => pattern.matches(path, is_folder))
 }
 
 fn fingerprint(stat: Stat) -> Fingerprint {

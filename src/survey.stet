@@ -22,6 +22,10 @@ pub fn Survey.run(edit self, folders: Spool, listings: Int, pause: Duration) {
       and History.record.calls.size == Spool.list.calls.size - 1
   }
 
+  claim before History.add_glimpses(_, glimpses) {
+    last Spool.list(_) returned whole and identical(glimpses, whole.glimpses)
+  }
+
   var folder_times = Map<Text, FileTime>()
   for index in 0..listings {
     if index > 0 and tasks.sleep(pause) is not :woke { return }
@@ -34,6 +38,7 @@ pub fn Survey.run(edit self, folders: Spool, listings: Int, pause: Duration) {
     if index > 0 and snapshot.folder_times != folder_times { @have_folders_changed = true }
     folder_times = snapshot.folder_times
     @seen.record(snapshot.found, @ended)
+    @seen.add_glimpses(snapshot.glimpses)
 
     // Meeting a file's successor in a later sweep only shows that it has moved.
     extra_files = @seen.count_extra(snapshot.found[..snapshot.first_sweep_size])

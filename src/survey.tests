@@ -1,5 +1,6 @@
 // In these tests the mailer acts at the worst moment: after the survey has read the folder's names,
 // and before it looks them up.
+import glob { GitPattern }
 import io
 import system { At, FakeDisk }
 import ./flow
@@ -68,10 +69,13 @@ Mailer is Fs {
 with Fs, Disk, FileInfo, FileControl = FakeDisk.new()
 
 // A listing reads the folder twice if nothing changes, and four times at most.
-fn survey_with(turns: [List<Action>], listings: Int) -> Survey {
+fn survey_with(turns: [List<Action>], listings: Int, ignored: [GitPattern] = []) -> Survey {
   for slot in 0..backlog { Fs.write_file("spool/m{slot}", "mail") }
   var taken = Survey()
-  with Fs = Mailer { turns } { taken.run(Spool(["spool"], [], Naming {}), listings, 10s) }
+  with Fs = Mailer { turns } {
+    taken.run(Spool(["spool"], ignored, Naming {}), listings, 10s)
+  }
+
   taken
 }
 
@@ -85,6 +89,14 @@ test "a message that's retried faster than it can be looked up hasn't departed" 
   }
 
   expect (interval.departed, interval.retried, interval.later) == (0, 1, 4)
+}
+
+test "an ignored name keeps no message waiting" {
+  ignored = GitPattern.parse("*.retry*") else panic("the pattern is valid")
+
+  // The first retry comes after the first listing has looked the message up.
+  taken = survey_with([List<Action>()] + times(7, :retry(0)), 2, [ignored])
+  expect flow.intervals(taken.seen).map(one => (one.earlier, one.later)) == [(4, 3)]
 }
 
 type Turn = List<Action> where it.size <= 4
