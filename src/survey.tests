@@ -5,11 +5,19 @@ import io
 import system { At, FakeDisk }
 import ./flow
 import ./naming { Naming }
+import ./report
 
 const backlog = 4
 
 type Slot = Int where 0 <= it < backlog
-type Action = retry(Slot) | rewrite(Slot)
+
+// None of these changes the number of messages.
+type Action =
+  | retry(Slot)
+  | rewrite(Slot)
+  | move(Slot)                // To an unrelated name.
+  | replace(Slot)             // One departs, and another arrives.
+  | replace_like(Slot, Slot)  // The one that arrives is named like a retry of the second.
 
 // Takes one turn for each time that the folder is read.
 type Mailer {
@@ -23,6 +31,9 @@ fn Mailer.act(edit self, action: Action) {
   match action {
     :retry(slot) => @move(slot, @retry_name(slot))
     :rewrite(slot) => @replace(slot, @retry_name(slot))
+    :move(slot) => @move(slot, "moved{@actions}")
+    :replace(slot) => @replace(slot, "new{@actions}")
+    :replace_like(slot, other) => @replace(slot, @retry_name(other))
   }
 
   @actions += 1
@@ -99,9 +110,27 @@ test "an ignored name keeps no message waiting" {
   expect flow.intervals(taken.seen).map(one => (one.earlier, one.later)) == [(4, 3)]
 }
 
-type Turn = List<Action> where it.size <= 4
+type Retries = List<(Slot, Bool)> where it.size <= 4
 
-test "nothing departs while the mailer only retries" (turns: [Turn; 12]) {
-  intervals = flow.intervals(survey_with(turns.map(turn => copy turn[..]), 3).seen)
+test "nothing departs while the mailer only retries" (retries: [Retries; 12]) {
+  turns = retries.map(turn => turn.map(((slot, is_rewritten)) => {
+    if is_rewritten { Action.rewrite(slot) } else { Action.retry(slot) }
+  }))
+
+  intervals = flow.intervals(survey_with(turns, 3).seen)
   expect intervals.all(one => one.departed == 0)
+}
+
+fn has_finishing_time(taken: Survey) -> Bool { report.render(taken, 1).contains("will be empty") }
+
+test "a level queue gets no finishing time for the traffic during its first listing" {
+  expect not has_finishing_time(survey_with([[], [:replace(0), :replace(1)]], 2))
+}
+
+test "a level queue gets no finishing time for an arrival that's named like a retry" {
+  expect not has_finishing_time(survey_with(quiet_listing + times(1, :replace_like(0, 1)), 3))
+}
+
+test "a level queue gets no finishing time for a message that moves too fast to follow" {
+  expect not has_finishing_time(survey_with(quiet_listing + times(8, :move(0)), 3))
 }
