@@ -134,3 +134,10 @@ test "a level queue gets no finishing time for an arrival that's named like a re
 test "a level queue gets no finishing time for a message that moves too fast to follow" {
   expect not has_finishing_time(survey_with(quiet_listing + times(8, :move(0)), 3))
 }
+
+type Turn = List<Action> where it.size <= 4
+type Listings = Int where 2 <= it <= 4
+
+test "a level queue never gets a finishing time" (turns: [Turn; 16], listings: Listings) {
+  expect not has_finishing_time(survey_with(turns.map(turn => copy turn[..]), listings))
+}
