@@ -28,4 +28,5 @@
 - Alphabetical means by the bytes of the file's name as it was first seen, without its folder.
 - A message is older if an earlier listing had it, or else if its modification time is earlier. One that's dated over a minute ahead has an unknown age, and is no evidence of order.
 - A message is passed over if younger ones departed in at least two intervals. The most overtaken are named first.
+- A fall is "unclear", and gets no finishing time, unless the number of names in the spool fell too: over the last third of the survey, and over all of it by at least half as much. That compares the fewest names that the earlier listing is sure of with the most that the last one saw at once.
 - A finishing time is marked as possibly chance if the fall is within two standard deviations of what the arrivals would cause in a level queue.

@@ -1,24 +1,37 @@
 // Says whether the queue is draining, and if so when it should be empty.
 import ./flow { Interval }
+import ./listing { Headcount }
 
 pub type Forecast =
   | empty
   | growing
   | level
   | stalled  // It's smaller than it was, but has stopped shrinking.
+  | unclear  // The count fell, but the listings may be out by as much.
   | draining(seconds_left: Int)
 
 // `elapsed_ms` is the time from the first listing to the last.
-pub fn predict(intervals: [Interval], elapsed_ms: Int) -> Forecast {
-  require intervals.size > 0, elapsed_ms > 0
+//
+// The count of messages can fall while the queue doesn't, since a slow listing counts too many, and
+// a message can be missed or taken for another. So the listings' headcounts have to bear it out.
+pub fn predict(intervals: [Interval], headcounts: [Headcount], elapsed_ms: Int) -> Forecast {
+  require intervals.size > 0, headcounts.size == intervals.size + 1, elapsed_ms > 0
 
   spec first = intervals[0].earlier
   spec last = intervals[intervals.size - 1].later
+  spec third = intervals.size * 2 / 3
+  spec most_left = headcounts[intervals.size].most
 
-  // A time is given exactly when messages are left, and the count fell both over the whole survey
-  // and over its last third.
+  // A time is given exactly when messages are left, and both counts fell over the whole survey and
+  // over its last third, with at least half of the whole fall beyond doubt.
   claim (result is :draining(_))
-    == (0 < last < first and last < intervals[intervals.size * 2 / 3].earlier)
+    == (0 < last < first
+      and last < intervals[third].earlier
+      and most_left < headcounts[third].fewest
+      and 2 * (headcounts[0].fewest - most_left) >= first - last)
+
+  // However the messages were counted, no time is given unless the spool has lost names.
+  claim if result is :draining(_) { most_left < headcounts[0].fewest }
   claim (result is :empty) == (last == 0)
 
   // It's the first whole second by which the survey's net rate would clear what's left.
@@ -29,12 +42,16 @@ pub fn predict(intervals: [Interval], elapsed_ms: Int) -> Forecast {
   }
 
   at_start = intervals[0].earlier
-  lately = intervals[intervals.size - intervals.size.ceil_div(3)].earlier
+  recent = intervals.size - intervals.size.ceil_div(3)
   left = intervals[intervals.size - 1].later
   if left == 0 { return :empty }
   if left > at_start { return :growing }
   if left == at_start { return :level }
-  if left >= lately { return :stalled }
+  if left >= intervals[recent].earlier { return :stalled }
+
+  most = headcounts[intervals.size].most
+  sure_fall = headcounts[0].fewest - most
+  if most >= headcounts[recent].fewest or 2 * sure_fall < at_start - left { return :unclear }
   :draining((left * elapsed_ms).ceil_div((at_start - left) * 1000))
 }
 

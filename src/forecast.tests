@@ -1,12 +1,14 @@
-import ./samples { file, history_of }
+import ./samples { exactly, file, history_of }
 
 // Makes a forecast from listings of these sizes, ten seconds apart.
-fn from_counts(counts: [Size]) -> Forecast {
+fn from_counts(counts: [Size]) -> Forecast { with_headcounts(counts, exactly(counts)) }
+
+fn with_headcounts(counts: [Size], headcounts: [Headcount]) -> Forecast {
   listings = counts.map(count => List.filled_by(count, n => file("m{n}", n, n)))
   intervals =
     List.filled_by(counts.size - 1, at => { flow.intervals(history_of(listings[at..at + 2]))[0] })
 
-  predict(intervals, intervals.size * 10_000)
+  predict(intervals, headcounts, intervals.size * 10_000)
 }
 
 test from_counts {
@@ -20,6 +22,26 @@ test from_counts {
   [10, 20, 10]             => :level
   [5, 0]                   => :empty
   [0, 0]                   => :empty
+}
+
+// The count of messages goes from 100 to 80 and then 60, and the names are in these ranges.
+fn from_names(first_fewest: Size, second_fewest: Size, last_most: Size) -> Forecast {
+  with_headcounts(
+    [100, 80, 60],
+    [
+      Headcount { fewest: first_fewest, most: 100 },
+      Headcount { fewest: second_fewest, most: 100 },
+      Headcount { fewest: 0, most: last_most },
+    ],
+  )
+}
+
+test from_names {
+  80, 61, 60  => :draining(30)
+  79, 61, 60  => :unclear
+  100, 60, 60 => :unclear
+  100, 80, 79 => :draining(30)
+  100, 80, 80 => :unclear
 }
 
 test may_be_chance {

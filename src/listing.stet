@@ -19,3 +19,10 @@ pub data Glimpse { folder: Text, name: Text }
 
 // The latest for each id.
 pub type Glimpses = Map<Text, Glimpse>
+
+// How many names the spool held during a listing, whichever messages they belong to. Ignored names
+// are left out, and so are those that proved not to be files. The two agree if nothing moved.
+pub data Headcount {
+  fewest: Size = 0,  // Those that the last sweep found, and that an earlier one had looked up.
+  most: Size = 0,    // The most that any one sweep found.
+}

@@ -360,3 +360,24 @@ test "a rewrite in the middle of a listing is one retry, and no shared name" wit
     expect not output.contains("taken to be the same message")
   })
 }
+
+test "a queue that drains during a slow listing still gets a finishing time" with scenarios {
+  with_tool(() => {
+    enqueue(0, 30)
+    write_file("spool/slow/.keep", "")
+
+    // The second listing has seen 25 messages when it stalls, and its later sweeps find 20.
+    output = survey_while("spool", turn => {
+      deliver(turn * 10, turn * 10 + 5)
+      if turn == 0 {
+        main_host().set_disk_fault(:stalled("spool/slow"))
+        wait(6s)
+        deliver(5, 10)
+        main_host().set_disk_fault(:ok)
+      }
+    }).stdout()
+
+    expect output.starts_with("Draining: the queue fell from 30 to 10 in ")
+    expect output.contains("will be empty")
+  })
+}

@@ -3,6 +3,7 @@ import printf
 import unicode
 import ./flow { Interval }
 import ./forecast
+import ./listing { Headcount }
 import ./order { Finding }
 import ./overtaking
 import ./survey { Survey }
@@ -14,7 +15,7 @@ pub fn render(taken: Survey, top: Int) -> Text {
   intervals = flow.intervals(taken.seen)
   elapsed = taken.elapsed_at(intervals.size)
   sections = [
-    outlook(intervals, elapsed),
+    outlook(intervals, taken.headcounts, elapsed),
     counts_table(taken, intervals),
     rates(intervals, elapsed),
     service_order(order.infer(taken.seen)),
@@ -24,15 +25,20 @@ pub fn render(taken: Survey, top: Int) -> Text {
   (sections + cautions(taken, intervals)).join("\n")
 }
 
-fn outlook(intervals: [Interval], elapsed: Duration) -> Text {
+fn outlook(intervals: [Interval], headcounts: [Headcount], elapsed: Duration) -> Text {
   first = intervals[0].earlier.with_commas()
   last = intervals[intervals.size - 1].later.with_commas()
   change = "from {first} to {last} in {time_span(elapsed)}"
-  match forecast.predict(intervals, elapsed.ms()) {
+  match forecast.predict(intervals, headcounts, elapsed.ms()) {
     :empty => "Empty: the queue went {change}.\n"
     :growing => "Not draining: the queue grew {change}.\n"
     :level => "Not draining: the queue went {change}.\n"
     :stalled => "Not draining: the queue fell {change}, but has stopped shrinking.\n"
+    :unclear => """
+      Unclear: the count fell {change}, but the listings may be out by as much.
+      A longer --interval may settle it.
+
+      """
     :draining(seconds) => {
       arrived = intervals.sum(one => one.arrived)
       departed = intervals.sum(one => one.departed)

@@ -1,15 +1,25 @@
 import ./order { Evidence }
-import ./samples { file, history_of }
+import ./samples { exactly, file, history_of }
 
 // The outlook for a queue of 100 in which this many came and went in a minute.
 fn outlook_after(arrived: Size, departed: Size) -> Text {
   all = List.filled_by(100 + arrived, n => file("m{n}", n, n))
-  outlook(flow.intervals(history_of([copy all[..100], copy all[departed..]])), 1m)
+  intervals = flow.intervals(history_of([copy all[..100], copy all[departed..]]))
+  outlook(intervals, exactly([100, all.size - departed]), 1m)
 }
 
 test "a fall that random arrivals could explain is marked" {
   expect outlook_after(50, 69).ends_with("in about 4m 16s, though so small a fall may be chance.\n")
   expect outlook_after(50, 70).ends_with("in about 4m 0s.\n")
+}
+
+test "a fall that the headcounts don't bear out gets no time" {
+  intervals = flow.intervals(history_of([[file("a", 1, 1), file("b", 2, 2)], [file("a", 1, 1)]]))
+  expect outlook(intervals, exactly([2, 2]), 1m) == """
+    Unclear: the count fell from 2 to 1 in 1m 0s, but the listings may be out by as much.
+    A longer --interval may settle it.
+
+    """
 }
 
 test "a tie names both orders, and shares are rounded down" {

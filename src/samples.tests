@@ -1,7 +1,7 @@
 // Files and listings for the other modules' tests.
 import system { FileTime }
 import ./history { History }
-import ./listing { File, Fingerprint }
+import ./listing { File, Fingerprint, Headcount }
 import ./naming { Naming }
 
 pub const today = Moment.from_seconds(100_000)
@@ -19,6 +19,11 @@ pub fn file(name: Str, inode: Int, written: Int) -> File {
       modified: FileTime.from_seconds(written),
     },
   }
+}
+
+// The headcounts of listings of these sizes, during which nothing moved.
+pub fn exactly(counts: [Size]) -> List<Headcount> {
+  counts.map(count => Headcount { fewest: count, most: count })
 }
 
 pub fn history_of(listings: [List<File>]) -> History {

@@ -2,7 +2,7 @@
 import glob { GitPattern }
 import io
 import system { FileTime, Stat }
-import ./listing { File, Fingerprint, Glimpse, Glimpses }
+import ./listing { File, Fingerprint, Glimpse, Glimpses, Headcount }
 import ./naming { Naming }
 
 // Reading a folder isn't atomic, so a sweep can miss a message that's being renamed. A listing
@@ -29,6 +29,7 @@ pub data Snapshot {
   found: List<File> = [],
   first_sweep_size: Size = 0,  // How many of those the first sweep found.
   glimpses: Glimpses = Map(),
+  headcount: Headcount = Headcount {},
   folder_times: Map<Text, FileTime> = Map(),  // When each folder's names last changed.
 }
 
@@ -36,9 +37,13 @@ pub data Snapshot {
 // time to slip between reading a name and looking it up.
 data Progress {
   snapshot: Snapshot = Snapshot {},
-  done_names: Map<Text, Set<Text>> = Map(),
+  done_names: Map<Text, Map<Text, Bool>> = Map(),  // Whether each one is a message's.
+  tallies: Map<(Int, Int), Tally> = Map(),         // This sweep's, by device and inode.
   has_news: Bool = false,
 }
+
+// The names in one folder that may be messages, by whether an earlier sweep had looked them up.
+data Tally { steady: Size = 0, fresh: Size = 0 }
 
 // Fails if any folder can't be read, since its messages would look as if they had departed.
 pub fn Spool.list(self) -> Snapshot {
@@ -52,7 +57,9 @@ pub fn Spool.list(self) -> Snapshot {
   var progress = Progress {}
   for sweep in 0..max_sweeps {
     progress.has_news = false
+    progress.tallies.clear()
     for root in @roots { @sweep(root, edit progress) }
+    progress.update_headcount()
     if sweep == 0 {
       progress.snapshot.first_sweep_size = progress.snapshot.found.size
     }
@@ -61,6 +68,13 @@ pub fn Spool.list(self) -> Snapshot {
   }
 
   progress.snapshot
+}
+
+fn Progress.update_headcount(edit self) {
+  tallies = @tallies.values()
+  edit headcount = @snapshot.headcount
+  headcount.fewest = tallies.sum(tally => tally.steady)
+  headcount.most = max(headcount.most, headcount.fewest + tallies.sum(tally => tally.fresh))
 }
 
 fn Spool.sweep(self, root: Root, edit progress: Progress) {
@@ -89,12 +103,18 @@ fn Spool.sweep(self, root: Root, edit progress: Progress) {
 fn Spool.read_folder(self, folder: io.Folder, prefix: Str, edit progress: Progress) -> List<Text> {
   var subfolders = List<Text>()
   place = folder.name.trim_suffix("/")
-  var done = progress.done_names.swap_remove(place) else Set()
+  var done = progress.done_names.swap_remove(place) else Map(), tally = Tally {}
   for name in folder.list_names() {
-    if name.starts_with(".") or done.has(name) { continue }
+    if name.starts_with(".") { continue }
+    if done.get(name) is some(is_message) {
+      if is_message { tally.steady += 1 }
+      continue
+    }
+
     path = "{prefix}{name}"
     stat = folder.stat(name) else {
       if not @ignores(path, is_folder: false) {
+        tally.fresh += 1
         progress.snapshot.glimpses[@naming.message_id(place, name)] = Glimpse {
           folder: place,
           name,
@@ -111,8 +131,10 @@ fn Spool.read_folder(self, folder: io.Folder, prefix: Str, edit progress: Progre
       continue
     }
 
-    done.add(name)
-    if stat.kind is :file and not is_ignored {
+    is_message = stat.kind is :file and not is_ignored
+    done[name] = is_message
+    if is_message {
+      tally.fresh += 1
       id = @naming.message_id(place, name)
       progress.snapshot.found.push(File { id, folder: place, name, fingerprint: fingerprint(stat) })
       progress.has_news = true
@@ -121,6 +143,7 @@ fn Spool.read_folder(self, folder: io.Folder, prefix: Str, edit progress: Progre
 
   progress.done_names[place] = done
   own = folder.stat() else fail folder.error("", :missing)
+  progress.tallies[(own.device, own.inode)] = tally
   if progress.snapshot.folder_times.get(place) != own.modified { progress.has_news = true }
   progress.snapshot.folder_times[place] = own.modified
   subfolders

@@ -141,3 +141,12 @@ test "a listing succeeds just if the folder is the one that the survey began wit
     }
   }
 }
+
+test "a headcount has each name of a message once, even if its folder is named twice" {
+  _ = spool_with(["a", "a.retry1", "b.lock", ".c", "new/d"])
+  file_details.make_hard_link("spool/a", "spool/e")
+  file_details.make_pipe("spool/wakeup", 0o600)
+  lock = GitPattern.parse("*.lock") else panic("the pattern is valid")
+  spool = Spool(["spool", "spool/new", "./spool"], [lock], Naming {})
+  expect spool.list().headcount == Headcount { fewest: 4, most: 4 }
+}

@@ -2,11 +2,13 @@
 import system { FileTime }
 import tasks
 import ./history { History }
+import ./listing { Headcount }
 import ./spool { Spool }
 
 pub type Survey {
   pub readonly seen: History = History(),
   pub readonly times: List<MonotonicTime> = [],  // When each listing was taken.
+  pub readonly headcounts: List<Headcount> = [],
   pub readonly ended: Moment,
   pub readonly extra_files: Int = 0,  // The most files in a listing that shared another's message.
   pub readonly have_folders_changed: Bool = false,
@@ -34,6 +36,7 @@ pub fn Survey.run(edit self, folders: Spool, listings: Int, pause: Duration) {
 
     // A large spool takes seconds to list, so rates use measured times and not the pause.
     @times.push(began + (Clock.monotonic() - began) / 2)
+    @headcounts.push(snapshot.headcount)
     @ended = Clock.now()
     if index > 0 and snapshot.folder_times != folder_times { @have_folders_changed = true }
     folder_times = snapshot.folder_times

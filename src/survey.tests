@@ -141,3 +141,8 @@ type Listings = Int where 2 <= it <= 4
 test "a level queue never gets a finishing time" (turns: [Turn; 16], listings: Listings) {
   expect not has_finishing_time(survey_with(turns.map(turn => copy turn[..]), listings))
 }
+
+test "a headcount is a range while names come and go, and exact when they rest" {
+  taken = survey_with([[], [:replace(0)], [:replace(1)], [:replace(2)]], 2)
+  expect taken.headcounts.map(one => (one.fewest, one.most)) == [(3, 4), (4, 4)]
+}
