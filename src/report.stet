@@ -155,6 +155,14 @@ fn cautions(taken: Survey, intervals: [Interval]) -> List<Text> {
       """)
   }
 
+  if taken.was_outrun {
+    notes.push("""
+      Note: some names changed faster than they could be looked up.
+      Those messages may be left out, or counted as arrivals or departures.
+
+      """)
+  }
+
   if intervals.any(one => one.departed > 0) { return notes }
   if intervals.any(one => one.retried > 0) {
     notes.push("""

@@ -30,6 +30,7 @@ pub data Snapshot {
   first_sweep_size: Size = 0,  // How many of those the first sweep found.
   glimpses: Glimpses = Map(),
   headcount: Headcount = Headcount {},
+  is_outrun: Bool = false,  // Whether even the last sweep met a name that was already gone.
   folder_times: Map<Text, FileTime> = Map(),  // When each folder's names last changed.
 }
 
@@ -57,6 +58,7 @@ pub fn Spool.list(self) -> Snapshot {
   var progress = Progress {}
   for sweep in 0..max_sweeps {
     progress.has_news = false
+    progress.snapshot.is_outrun = false
     progress.tallies.clear()
     for root in @roots { @sweep(root, edit progress) }
     progress.update_headcount()
@@ -115,6 +117,7 @@ fn Spool.read_folder(self, folder: io.Folder, prefix: Str, edit progress: Progre
     stat = folder.stat(name) else {
       if not @ignores(path, is_folder: false) {
         tally.fresh += 1
+        progress.snapshot.is_outrun = true
         progress.snapshot.glimpses[@naming.message_id(place, name)] = Glimpse {
           folder: place,
           name,

@@ -12,6 +12,7 @@ pub type Survey {
   pub readonly ended: Moment,
   pub readonly extra_files: Int = 0,  // The most files in a listing that shared another's message.
   pub readonly have_folders_changed: Bool = false,
+  pub readonly was_outrun: Bool = false,  // Whether names ever changed too fast to be looked up.
 }
 
 pub fn Survey.new() -> Survey { Survey { ended: Clock.now() } }
@@ -40,6 +41,7 @@ pub fn Survey.run(edit self, folders: Spool, listings: Int, pause: Duration) {
     @ended = Clock.now()
     if index > 0 and snapshot.folder_times != folder_times { @have_folders_changed = true }
     folder_times = snapshot.folder_times
+    if snapshot.is_outrun { @was_outrun = true }
     @seen.record(snapshot.found, @ended)
     @seen.add_glimpses(snapshot.glimpses)
 

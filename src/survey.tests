@@ -146,3 +146,10 @@ test "a headcount is a range while names come and go, and exact when they rest" 
   taken = survey_with([[], [:replace(0)], [:replace(1)], [:replace(2)]], 2)
   expect taken.headcounts.map(one => (one.fewest, one.most)) == [(3, 4), (4, 4)]
 }
+
+test "a message that three sweeps miss is found, and one that four miss gets a note" {
+  missed = each(3, 4)
+  taken = survey_with(times(missed, :move(0)), 2)
+  expect flow.intervals(taken.seen)[0].earlier == if missed == 3 { 4 } else { 3 }
+  expect report.render(taken, 1).contains("Note: some names changed faster") == (missed == 4)
+}
