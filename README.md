@@ -46,24 +46,27 @@ Name one or more folders. Together with their subfolders, they're one queue.
 | `--retry-mark TEXT` | In a name, this text and all after it may change on a retry. May be repeated. |
 | `--names-per-folder` | Files of one name in different folders are different messages. |
 
-It exits with 0 after a whole survey, whatever it found, with 1 if a folder couldn't be read, and with 2 for a wrong command line. After Ctrl-C or an unreadable folder, it reports on the listings that it finished, if there are at least two.
+It exits with 0 after a whole survey, whatever it found, with 1 if a folder couldn't be read, with 2 for a wrong command line, and with 101 if the report couldn't be written. After Ctrl-C or an unreadable folder, it reports on the listings that it finished, if there are at least two.
 
 ## How a retry is recognized
 
 A file is a message that was seen before if either of these holds:
 
 1. It has the same device, inode, size and modification time, whatever its name.
-2. It's a file that wasn't seen before, and has the same name, in any folder, apart from retry marks. The built-in marks are `retry`, `try`, `attempt`, `deferred`, `sending` and `processing`, with or without a counter (`17.eml.retry2`, `17-try-2.eml`), a counter after `.eml` or `.msg`, and Maildir's `:2,` flags.
+2. It's a file that wasn't seen before, and has the same name, in any folder, apart from retry marks. The built-in marks are `retry`, `try`, `attempt`, `deferred`, `sending` and `processing`, with or without a counter (`17.eml.retry2`, `17-try-2.eml`, `17.eml_retry2`), a counter after `.eml` or `.msg`, and Maildir's `:2,` flags.
 
 ## What listings can't show
 
 - A message that comes and goes between two listings is never seen, so the rates are lower bounds. With a newest-first mailer that can be most of the traffic. The time to empty uses the net change, which is unaffected.
 - A retry that both changes the file and gives it an unrelated name looks like a departure and an arrival.
 - Two messages whose names differ only by retry marks are counted as one, unless both were listed before their names came to match.
-- A message that's out of sight throughout the last listing looks departed.
+- A message that's out of sight throughout the last listing looks departed. That includes one that's been given a hidden or ignored name.
+- A draft is a message unless it's ignored. If a listing catches one that then replaces a waiting message, that message looks departed.
+- A listing counts every message that it saw while it ran, so a slow one counts too many. If a fall in the count could be due to that, the report calls it unclear, and gives no time to empty. After a slow first listing, a time that is given can be as little as half the true one.
+- A message that's renamed many times a second can be missed, and look like an arrival or a departure. The report has a note if it sees names change that fast.
 - Age comes from a file's modification time when it's first seen, so a message that was rewritten before the survey looks younger than it is.
 
-A listing of a million messages took about 3 seconds, and a survey of them about 700 MB.
+A listing of a million messages took about 4 seconds, and a survey of them about 800 MB.
 
 ## What's proved, and what's tested
 
@@ -71,19 +74,21 @@ Proved, for any listings:
 
 - In each interval, the earlier count plus the arrivals minus the departures is the later count. Every listed file belongs to a message that's counted as waiting, and an unchanged file never passes to another message.
 - A message is never counted as departed while a listing has its unchanged file, under whatever name. Nor while a listed file has its id (a name that it last had, without retry marks), unless that file belongs to another message that was already known.
-- A known message is only found in a listing that has one of its files, or a file with its id. A new file is an arrival unless it shares an id with the message that it joins, or with another of that message's files. No two arrivals in a listing share an id.
+- If a name was gone before it could be looked up, and has the id of the name that a known message is shown under, a message with that id is counted as waiting.
+- A known message is only found in a listing that has one of its files, or a name with its id. A new file is an arrival unless it shares an id with the message that it joins, or with another of that message's files. No two arrivals in a listing are shown under one id, and none was listed under the id of a known file in that listing.
 - An interval's retries are the messages that were waiting at both of its ends, and were followed to a moved or changed file or came back after being missed. None of them is among its departures.
-- A finishing time is worked out exactly when messages are left and the count fell, both over the whole survey and over its last third. It's the time that the survey's net rate needs to clear them.
+- A finishing time is worked out exactly when messages are left and both the count of messages and the count of names fell, over the whole survey and over its last third, with the names falling at least half as far in all. It's the time that the survey's net rate needs to clear the messages.
 - A message is called passed over exactly when it's still waiting, and younger ones departed in at least two intervals. Its counts of overtakers and of intervals are exact, and the most overtaken come first. Its age is that of the listing and the file that it was first seen with, whatever its retries do.
 - A listing fails if a folder or a name can't be read, for any reason but that it has vanished. A listing that failed is never recorded, and one that's recorded has all the files that were found.
 
-These proofs begin with the files that a listing found, and end with the numbers that the report is given. They take each file's id and metadata, and the survey's length, as they come. They don't say that the program never panics.
+These proofs begin with the files that a listing found, and end with the numbers that the report is given. They take each file's id and metadata, each listing's count of names, and the survey's length, as they come. They don't say that the program never panics.
 
-Checked by the compiler, and by the program's limits as it runs: its only file operations are opening folders, listing names and reading metadata, and it can't write.
+Checked by the compiler: its only file operations are opening folders, listing names and reading metadata. As it runs, its limits also keep it from writing, and from reading outside the named folders.
 
 Only tested:
 
 - Finding every file, even while the folders change, and stopping if a named folder vanishes or is replaced.
+- Counting the names, so that a level queue gets no finishing time even if the mailer acts during a listing.
 - Removing retry marks, and choosing a match where several files or messages share an id.
 - Timing the listings, which the rates and the finishing time depend on, and the rates themselves.
 - The service order, against a model that compares every pair, and at the edge of each threshold.
