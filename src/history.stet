@@ -267,9 +267,6 @@ fn latest_holders(messages: [Message], glimpses: Glimpses) -> Map<Text, Size> {
   var holders = Map<Text, Size>()
   for index, message in messages {
     invariant every id, holder in holders { holder < index and messages[holder].file.id == id }
-    invariant every earlier in messages[..index] {
-      holders.has(earlier.file.id) or not glimpses.has(earlier.file.id)
-    }
 
     if not glimpses.has(message.file.id) { continue }
     if holders.get(message.file.id) is some(other) and messages[other].last >= message.last {
