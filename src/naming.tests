@@ -61,8 +61,14 @@ test "a name that begins with msg or eml has no extension for a counter to follo
 const first_words = retry_words + mail_extensions + ["order"]
 
 test "messages that are numbered after one word keep their numbers" (number: u16) {
-  name = each(first_words) + each(".", "-", "_", "") + "{number}" + each("", ".eml", ".msg")
-  expect usual_id(name) == name
+  for word in first_words {
+    for separator in [".", "-", "_", ""] {
+      for extension in ["", ".eml", ".msg"] {
+        name = "{word}{separator}{number}{extension}"
+        expect usual_id(name) == name
+      }
+    }
+  }
 }
 
 test "a mark is removed after another mark, and after the extension" {
