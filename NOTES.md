@@ -1,12 +1,8 @@
 # Notes
 
 ## Open questions
-- **How does the mailer name a retry?** The spec doesn't say. A file is taken for the same message if it's the same unchanged file under any name, or if it has the same name apart from a retry mark.
-- **Are names unique across the spool, and never reused?** We assume so. A new message that takes an earlier one's name during the survey looks like its retry, and so does one whose name differs only by what looks like a mark, as `order.processing.2.eml` does from `order.processing.1.eml`. Both arrivals and departures are then too few. Files that were taken for one message stay so, even if they're renamed apart. The alternative is to count files that are listed side by side as different messages, which would count a retry as a delivery if its old file lingers.
-- **Does the mailer give a message a hidden name while it works on it?** We assume not, so a rename to `.17.eml.sending` is a departure unless the message comes back. The alternative is to follow known files to hidden names, which would keep mail in a `.Sent` folder waiting.
-- **Does a retry change a file's date and also move it to an unrelated name?** We assume not, and count a departure and an arrival. With `--names-per-folder`, a name in another folder is unrelated. The alternative is to go by the inode, which a new message often gets from a delivered one.
-- **Does the operator's retry mark come before the extension?** We assume not. With `--retry-mark '#'`, `17#1.eml` matches `17#2.eml` and `17`, but not `17.eml`. The alternative is to ignore extensions, which would make `17.eml` and `17.pdf` one message.
-- **Is a message that leaves the spool delivered?** A listing can't tell a delivery from a bounce or a deletion, so the report says "departed".
+- **Does mail that was sent before the survey, and is moved to a failed folder during it, count as failed during the survey?** We assume not, since it had reached those folders by the first listing. `--find` calls it failed. The alternative is to count it under "Never seen waiting".
+- **Is mail counted if it was never seen waiting, and is cleared out of a sent or failed folder before the last listing?** We assume not: it's untraced, and that line has no such number. `--find` shows where it last was.
 
 ## Rules that must always hold
 1. The survey never opens, claims or changes a message.
@@ -15,11 +11,21 @@
 4. No finishing time is given for a queue that isn't shrinking.
 5. A folder that can't be read is never taken for one that has emptied.
 6. A message is only called passed over if it's still waiting, and younger ones have left before it.
+7. Every departure is exactly one of sent, failed and untraced. It's a delivery only if it's sent.
+8. A message is called sent only if the last listing found it in a sent folder, and in neither the spool nor a failed folder.
 
 ## Other rules
+The owner has settled these as limits:
+- A file is the same message if it's the same unchanged file under any name, or if it has the same name apart from a retry mark.
+- Names aren't reused. A new message that takes an earlier one's name looks like its retry, and so does one whose name differs only by what looks like a mark. Both arrivals and departures are then too few. Files that were taken for one message stay so, even if they're renamed apart.
+- A hidden name is out of sight, so a rename to `.17.eml.sending` is a departure unless the message comes back.
+- A new date with an unrelated name is a new message. With `--names-per-folder`, a name in another folder is unrelated.
+- The operator's marks follow the extension. With `--retry-mark '#'`, `17#1.eml` matches `17#2.eml` and `17`, but not `17.eml`.
+
+The spool:
 - Only regular files are messages. Names that begin with a dot are left out, folders too, and no link inside the spool is followed.
 - Hard links to one file are one message, and so are files whose names differ only by retry marks, unless they were already listed as different messages. An unchanged file stays with its message for the whole survey.
-- A rewritten file is matched against the names that a message had when it was last listed, and not against older ones.
+- A rewritten file is matched against the names that a message had when it was last listed, and the one that it was last shown under in the spool, but not against older ones.
 - Any move, rename or change of a waiting file counts as a retry, even a move to a working folder. At most one is counted for a message in an interval.
 - A message that has several files or names at once is shown under the one that was listed last, and only a change to that one is a retry.
 - A message that goes missing and comes back counts as waiting all along, and as retried when it returns.
@@ -33,3 +39,17 @@
 - A message is passed over if younger ones departed in at least two intervals. The most overtaken are named first.
 - A fall is "unclear", and gets no finishing time, unless the number of names in the spool fell too: over the last third of the survey, and over all of it by at least half as much. That compares the fewest names that the earlier listing is sure of with the most that the last one saw at once.
 - A finishing time is marked as possibly chance if the fall is within two standard deviations of what the arrivals would cause in a level queue.
+
+Sent and failed mail:
+- Sent and failed folders are listed like the spool's, with the same failures, but what they hold is never waiting. A named folder is read even if it's hidden or ignored, and patterns are matched from it down. Where named folders nest, the innermost decides. One folder that's named as two kinds is a wrong command line.
+- A message is recognized there as a retry is, even by a name that's gone before it can be looked up. At the last listing it's the first that fits of waiting, failed, sent and untraced.
+- One that's moved straight there is never untraced. If it moves during a listing that has already seen it in the spool, it's still waiting in that listing.
+- One that returns to the spool has waited all along. One that's put there without having been seen waiting is an arrival.
+- "Never seen waiting" is mail that reached those folders after the first listing and was never listed in the spool. It stays out of the table, the rates, the service order and the overtaking.
+- If the queue fell by no more than its failed departures, the headline says so and gives no finishing time, even if the queue is empty.
+- Rates are timed by the spool's part of each listing. Of the report's notes, only the one on fast-changing names looks at sent and failed folders.
+
+`--find`:
+- It finds each message that was ever listed under a name containing TEXT, leaving out the name's folders and retry marks. TEXT is taken as it is, so one with a retry mark in it finds nothing. Case matters, and a digit at either end mustn't touch another digit.
+- An answer shows the file that decided the message's state, or the last listed if several did. An untraced message is shown under the file that last decided it.
+- Like the report, answers are printed after a survey that's cut short, if it finished two listings.
