@@ -10,12 +10,15 @@ pub fn Fingerprint.has_inode_of(self, other: Fingerprint) -> Bool {
   @device == other.device and @inode == other.inode
 }
 
-pub data File { id: Text, folder: Text, name: Text, fingerprint: Fingerprint }
+// What a folder is for. Mail in a sent or a failed folder is *finished*.
+pub type Role = spool | sent | failed
+
+pub data File { id: Text, folder: Text, name: Text, fingerprint: Fingerprint, role: Role = :spool }
 
 pub fn File.path(self) -> Text { "{@folder}/{@name}" }
 
 // A name that a folder had, but that was gone before it could be looked up.
-pub data Glimpse { folder: Text, name: Text }
+pub data Glimpse { folder: Text, name: Text, role: Role = :spool }
 
 // The latest for each id.
 pub type Glimpses = Map<Text, Glimpse>

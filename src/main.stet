@@ -6,7 +6,7 @@ import sockets
 import unix
 import ./naming { Naming }
 import ./report
-import ./spool { Spool }
+import ./spool { Clash, Spool }
 import ./survey { Survey }
 
 // No message is opened, claimed or changed. The program only opens folders, and looks at names.
@@ -27,16 +27,20 @@ type Pattern = Text where GitPattern.parse(it) is not none, "isn't a valid patte
 // Lists a mail spool several times, and reports whether it's draining. No message is opened.
 data Options {
   folders: Folders,
+  sent: List<cli.File>,     // where the mailer keeps sent mail, inside the spool or outside it
+  failed: List<cli.File>,   // where it keeps mail that it has given up on
   listings: Listings = 7,   // how many listings to take
   pause: Pause = 5s,        // how long to wait between listings
   top: Top = 10,            // how many passed-over messages to name
-  ignored: List<Pattern>,   // leave out what matches, as in .gitignore: sent/ or '*.lock'
+  ignored: List<Pattern>,   // leave out what matches, as in .gitignore: tmp/ or '*.lock'
   retry_marks: List<Mark>,  // in a name, this text and all after it may change on a retry
   names_per_folder: Bool,   // files of one name in different folders are different messages
 }
 
 Options is cli.Cli {
   folders as "FOLDER"
+  sent as "--sent FOLDER"
+  failed as "--failed FOLDER"
   listings as "-n --listings N"
   pause as "-i --interval TIME"
   ignored as "-x --ignore PATTERN"
@@ -48,12 +52,25 @@ fn open_spool(options: Options) -> Spool {
     options.folders.map(folder => folder.path()),
     options.ignored.map(text => GitPattern.parse(text) else panic("a Pattern always parses")),
     Naming { retry_marks: options.retry_marks, is_per_folder: options.names_per_folder },
+    options.sent.map(folder => folder.path()),
+    options.failed.map(folder => folder.path()),
   )
 }
 
 // A survey that's cut short still reports on the listings that it finished.
 fn run(options: Options) -> u8 {
-  folders = open_spool(options) catch e { return io.report(1, "spool-survey: {e}") }
+  folders = open_spool(options) catch e {
+    return match e {
+      io.Error(error) => io.report(1, "spool-survey: {error}")
+      Clash(clash) => cli.report(
+        cli.invalid(
+          "spool-survey",
+          "{clash.folder} is named as both a {clash.first} folder and a {clash.second} folder",
+        )
+      )
+    }
+  }
+
   if Terminal.is_terminal(:error) {
     Log.line("Taking {options.listings} listings, {options.pause} apart. Ctrl-C reports early.")
   }

@@ -223,6 +223,8 @@ test "the options say which files are messages" with scenarios {
     ("spool spool/new", 3),
     ("spool/new spool/sent", 2),
     ("spool -x sent/", 2),
+    ("spool --sent spool/sent", 2),
+    ("spool --failed spool/sent --failed spool/new", 2),
     ("spool --retry-mark @", 2),
     ("spool --names-per-folder", 4),
   )
@@ -246,6 +248,19 @@ test "a spool that isn't a folder exits with 1" with scenarios {
     expect run_command("spool/.keep") == CommandResult {
       exit_code: 1,
       stderr: "spool-survey: \"spool/.keep\": it isn't a folder\n",
+    }
+  })
+}
+
+test "a folder of two kinds exits with 2, and a missing failed folder with 1" with scenarios {
+  with_tool(() => {
+    write_file("done/order-2.eml", "mail")
+    clash = run_command("--sent done --failed ./done/ spool")
+    expect (clash.exit_code, clash.stdout) == (2, "")
+    expect clash.stderr.contains("\"./done/\" is named as both a sent folder and a failed folder")
+    expect run_command("--failed nowhere spool") == CommandResult {
+      exit_code: 1,
+      stderr: "spool-survey: \"nowhere\": no such file or folder\n",
     }
   })
 }
@@ -300,9 +315,11 @@ test "mail that passes through unseen gets a note" with scenarios {
   })
 }
 
-test "delivered mail that's kept in the spool gets a note, until it's ignored" with scenarios {
-  options = each("spool", "spool --ignore sent/")
+test "delivered mail that's kept in the spool gets a note, until it's named or ignored"
+    with scenarios {
+  options = each("spool", "spool --ignore sent/", "spool --sent spool/sent")
   with_tool(() => {
+    write_file("spool/sent/.keep", "")
     write_file("spool/new/a", "mail")
     process = survey_while(options, turn => if turn == 0 {
       write_file("spool/sent/a", "mail")
@@ -310,6 +327,7 @@ test "delivered mail that's kept in the spool gets a note, until it's ignored" w
     })
 
     expect process.stdout().contains("but none left") == (options == "spool")
+    expect process.stdout().contains("name its folder with --sent") == (options == "spool")
     expect process.stdout().starts_with("Empty") == (options != "spool")
   })
 }

@@ -167,7 +167,7 @@ fn cautions(taken: Survey, intervals: [Interval]) -> List<Text> {
   if intervals.any(one => one.retried > 0) {
     notes.push("""
       Note: messages were moved or changed, but none left.
-      If delivered mail is kept in these folders, leave it out with --ignore.
+      If delivered mail is kept in these folders, name its folder with --sent.
 
       """)
   } else if taken.have_folders_changed and intervals.all(one => one.arrived == 0) {

@@ -1,8 +1,8 @@
-// Lists the spool's folders. This is the only module that touches the disk.
+// Lists the spool, and the sent and failed folders. This is the only module that touches the disk.
 import glob { GitPattern }
 import io
 import system { FileTime, Stat }
-import ./listing { File, Fingerprint, Glimpse, Glimpses, Headcount }
+import ./listing { File, Fingerprint, Glimpse, Glimpses, Headcount, Role }
 import ./naming { Naming }
 
 // Reading a folder isn't atomic, so a sweep can miss a message that's being renamed. A listing
@@ -10,19 +10,46 @@ import ./naming { Naming }
 const max_sweeps = 4
 
 // The folder is held open, or one that replaced it could be given the same inode.
-data Root { path: Path, stat: Stat, held: io.Folder }
+data Root { path: Path, role: Role, stat: Stat, held: io.Folder }
 
-pub type Spool { roots: List<Root>, ignored: List<GitPattern>, naming: Naming }
+pub type Spool {
+  roots: List<Root> = [],
+  finished_roots: List<Root> = [],
+  roles: Map<(Int, Int), Role> = Map(),  // Each named folder's, by device and inode.
+  ignored: List<GitPattern>,
+  naming: Naming,
+}
 
-pub fn Spool.new(paths: [Path], ignored: [GitPattern], naming: Naming) -> Spool {
-  var roots = List<Root>()
-  for path in paths {
-    held = io.Folder.open_to_read(path)
-    stat = held.stat() else fail io.error(path, :missing)
-    roots.push(Root { path, stat, held })
-  }
+// One folder was named for two roles.
+pub data Clash { folder: Text, first: Role, second: Role }
 
-  Spool { roots, ignored, naming }
+pub fn Spool.new(
+  paths: [Path],
+  ignored: [GitPattern],
+  naming: Naming,
+  sent: [Path] = [],
+  failed: [Path] = [],
+) -> Spool {
+  var spool = Spool { ignored, naming }
+  for path in paths { spool.add_root(path, :spool) }
+  for path in sent { spool.add_root(path, :sent) }
+  for path in failed { spool.add_root(path, :failed) }
+  spool
+}
+
+fn Spool.add_root(edit self, path: Path, role: Role) {
+  held = io.Folder.open_to_read(path)
+  stat = held.stat() else fail io.error(path, :missing)
+  first = @roles.get_or_insert((stat.device, stat.inode), role)
+  if first != role { fail Clash { folder: held.name, first, second: role } }
+  edit roots = if role is :spool { @roots } else { @finished_roots }
+  roots.push(Root { path, role, stat, held })
+}
+
+pub data Listing {
+  spool: Snapshot,
+  finished: Snapshot,
+  time: MonotonicTime,  // The middle of the spool's part, which can take seconds.
 }
 
 pub data Snapshot {
@@ -47,7 +74,7 @@ data Progress {
 data Tally { steady: Size = 0, fresh: Size = 0 }
 
 // Fails if any folder can't be read, since its messages would look as if they had departed.
-pub fn Spool.list(self) -> Snapshot {
+pub fn Spool.list(self) -> Listing {
   claim if succeeds {
     io.Folder.open_to_read never failed
       and (every io.Folder.subfolder(_, _) failed e { e.reason is :missing })
@@ -55,12 +82,23 @@ pub fn Spool.list(self) -> Snapshot {
       and (every io.Folder.stat(_, _) failed e { e.reason is :missing })
   }
 
-  var progress = Progress {}
+  // Finished mail is looked for both before and after the spool, so that a message that moves
+  // either way is found on one side. Sweeping them together would let a large archive draw out the
+  // spool's part, which would then count too many.
+  var finished = Progress {}
+  for root in @finished_roots { @sweep(root, edit finished) }
+  began = Clock.monotonic()
+  spool = @settle(@roots, Progress {})
+  time = began + (Clock.monotonic() - began) / 2
+  Listing { spool, finished: @settle(@finished_roots, finished), time }
+}
+
+fn Spool.settle(self, roots: [Root], take progress: Progress) -> Snapshot {
   for sweep in 0..max_sweeps {
     progress.has_news = false
     progress.snapshot.is_outrun = false
     progress.tallies.clear()
-    for root in @roots { @sweep(root, edit progress) }
+    for root in roots { @sweep(root, edit progress) }
     progress.update_headcount()
     if sweep == 0 {
       progress.snapshot.first_sweep_size = progress.snapshot.found.size
@@ -87,11 +125,12 @@ fn Spool.sweep(self, root: Root, edit progress: Progress) {
     fail io.error(root.path, :changed)
   }
 
-  var pending = @read_folder(top, "", edit progress)
+  var pending = @read_folder(top, "", root.role, edit progress)
   while pending.pop() is some(path) {
     below = @read_folder(
       top.subfolder(path),
       "{path}/",
+      root.role,
       edit progress,
     ) catch io.Error { reason: :missing, .. } {
       continue  // Mailers remove subfolders as they empty them.
@@ -102,7 +141,13 @@ fn Spool.sweep(self, root: Root, edit progress: Progress) {
 }
 
 // Adds the folder's messages, and returns its subfolders. `prefix` is its path from the root.
-fn Spool.read_folder(self, folder: io.Folder, prefix: Str, edit progress: Progress) -> List<Text> {
+fn Spool.read_folder(
+  self,
+  folder: io.Folder,
+  prefix: Str,
+  role: Role,
+  edit progress: Progress,
+) -> List<Text> {
   var subfolders = List<Text>()
   place = folder.name.trim_suffix("/")
   var done = progress.done_names.swap_remove(place) else Map(), tally = Tally {}
@@ -121,6 +166,7 @@ fn Spool.read_folder(self, folder: io.Folder, prefix: Str, edit progress: Progre
         progress.snapshot.glimpses[@naming.message_id(place, name)] = Glimpse {
           folder: place,
           name,
+          role,
         }
       }
 
@@ -130,7 +176,7 @@ fn Spool.read_folder(self, folder: io.Folder, prefix: Str, edit progress: Progre
 
     is_ignored = @ignores(path, stat.kind is :folder)
     if stat.kind is :folder and not is_ignored {
-      subfolders.push(path)
+      if not @is_listed_apart(stat, role) { subfolders.push(path) }
       continue
     }
 
@@ -139,7 +185,14 @@ fn Spool.read_folder(self, folder: io.Folder, prefix: Str, edit progress: Progre
     if is_message {
       tally.fresh += 1
       id = @naming.message_id(place, name)
-      progress.snapshot.found.push(File { id, folder: place, name, fingerprint: fingerprint(stat) })
+      progress.snapshot.found.push(File {
+        id,
+        folder: place,
+        name,
+        fingerprint: fingerprint(stat),
+        role,
+      })
+
       progress.has_news = true
     }
   }
@@ -150,6 +203,13 @@ fn Spool.read_folder(self, folder: io.Folder, prefix: Str, edit progress: Progre
   if progress.snapshot.folder_times.get(place) != own.modified { progress.has_news = true }
   progress.snapshot.folder_times[place] = own.modified
   subfolders
+}
+
+// A subfolder that the operator named decides what's in it, unless it and its parent are both
+// spool.
+fn Spool.is_listed_apart(self, subfolder: Stat, parent: Role) -> Bool {
+  own = @roles.get((subfolder.device, subfolder.inode)) else return false
+  own != :spool or parent != :spool
 }
 
 fn Spool.ignores(self, path: Str, is_folder: Bool) -> Bool {

@@ -12,7 +12,7 @@ fn spool_with(files: [Str], ignored: [Str] = []) -> Spool {
 }
 
 fn paths_in(spool: Spool) -> List<Text> {
-  history_of([spool.list().found]).messages.map(message => message.file.path()).sorted()
+  history_of([spool.list().spool.found]).messages.map(message => message.file.path()).sorted()
 }
 
 test "only regular files that aren't hidden are messages" {
@@ -50,7 +50,7 @@ test "a spool that's replaced fails the listing" {
 test "a second file of one name counts as extra, but a second name of one file does not" {
   spool = spool_with(["a", "new/a", "b"])
   file_details.make_hard_link("spool/b", "spool/c")
-  snapshot = spool.list()
+  snapshot = spool.list().spool
   seen = history_of([snapshot.found])
   expect (seen.messages.size, seen.count_extra(snapshot.found[..snapshot.first_sweep_size]))
     == (2, 1)
@@ -107,7 +107,7 @@ test "a named folder that vanishes fails the listing" {
 test "a file is known by its device, inode, size and time" {
   spool = spool_with(["a"])
   stat = io.stat("spool/a") else panic("the file is there")
-  expect spool.list().found[0].fingerprint
+  expect spool.list().spool.found[0].fingerprint
     == Fingerprint { device: stat.device, inode: stat.inode, size: 4, modified: stat.modified }
 }
 
@@ -148,5 +148,73 @@ test "a headcount has each name of a message once, even if its folder is named t
   file_details.make_pipe("spool/wakeup", 0o600)
   lock = GitPattern.parse("*.lock") else panic("the pattern is valid")
   spool = Spool(["spool", "spool/new", "./spool"], [lock], Naming {})
-  expect spool.list().headcount == Headcount { fewest: 4, most: 4 }
+  expect spool.list().spool.headcount == Headcount { fewest: 4, most: 4 }
+}
+
+// Each file's role and path, in the spool's part of a listing and in the finished part.
+fn roles_in(spool: Spool) -> (List<Text>, List<Text>) {
+  listing = spool.list()
+  (roles_of(listing.spool.found), roles_of(listing.finished.found))
+}
+
+fn roles_of(files: [File]) -> List<Text> { files.map(one => "{one.role} {one.path()}").sorted() }
+
+test "where named folders nest, the innermost decides, however it's spelled" {
+  _ = spool_with(["a", "done/b", "done/old/c", "done/bad/d", "done/bad/again/e"])
+  file_details.make_symlink("spool/done/bad", "bad")
+  sent: List<Path> = ["spool/done/", "./spool/done/old"]
+  spool = Spool(["spool", "spool/done/bad/again"], [], Naming {}, sent, ["bad"])
+  (waiting, finished) = roles_in(spool)
+  expect waiting == ["spool spool/a", "spool spool/done/bad/again/e"]
+  expect finished == ["failed bad/d", "sent ./spool/done/old/c", "sent spool/done/b"]
+  expect spool.list().spool.headcount == Headcount { fewest: 2, most: 2 }
+}
+
+test "a named folder is read even if it's hidden or ignored, but not what's so within it" {
+  _ = spool_with(["sent/2027/a", "sent/b.lock", "sent/.c", "sent/sent/d", ".Failed/e"])
+  ignored = ["sent/", "*.lock"].map(text => GitPattern.parse(text) else panic("it's valid"))
+  (waiting, finished) =
+    roles_in(Spool(["spool"], ignored, Naming {}, ["spool/sent"], ["spool/.Failed"]))
+  expect waiting.is_empty()
+  expect finished == ["failed spool/.Failed/e", "sent spool/sent/2027/a"]
+}
+
+test "a folder can't have two roles, by whatever path" {
+  _ = spool_with(["done/a"])
+  file_details.make_symlink("spool/done", "link")
+  alias: Path = each("spool/done", "./spool/done/", "link")
+  expect Spool(["spool"], [], Naming {}, ["spool/done"], [alias]) fails Clash {
+    first: :sent,
+    second: :failed,
+    ..,
+  }
+
+  expect Spool(["spool/done"], [], Naming {}, [alias]) fails Clash { first: :spool, .. }
+  expect Spool(["spool"], [], Naming {}, ["spool/done", alias]).list().spool.found.is_empty()
+}
+
+test "a sent folder that's unreadable, gone or replaced fails the listing" {
+  _ = spool_with(["sent/old/a"])
+  spool = Spool(["spool"], [], Naming {}, ["spool/sent"])
+  file_details.chmod("spool/sent/old", 0)
+  expect spool.list() fails io.Error { reason: :denied, .. }
+  io.rename("spool/sent", "elsewhere")
+  expect spool.list() fails io.Error { reason: :missing, .. }
+  io.make_folders("spool/sent")
+  expect spool.list() fails io.Error { reason: :changed, .. }
+}
+
+test "messages that move into and out of the spool during a listing are all found" {
+  _ = spool_with(["a", "sent/.keep", "failed/b"])
+  spool = Spool(["spool"], [], Naming {}, ["spool/sent"], ["spool/failed"])
+  simulate(only: [], () => {
+    _ = tasks.map([0, 1, 2], max_tasks: 3, actor => match actor {
+      0 => {
+        listing = spool.list()
+        expect Set.of((listing.spool.found + listing.finished.found).map(one => one.name)).size == 2
+      }
+      1 => io.rename("spool/a", "spool/sent/a")
+      else => io.rename("spool/failed/b", "spool/b")
+    })
+  })
 }

@@ -3,7 +3,7 @@ import system { FileTime }
 import tasks
 import ./history { History }
 import ./listing { Headcount }
-import ./spool { Spool }
+import ./spool { Listing, Spool }
 
 pub type Survey {
   pub readonly seen: History = History(),
@@ -20,23 +20,22 @@ pub fn Survey.new() -> Survey { Survey { ended: Clock.now() } }
 pub fn Survey.run(edit self, folders: Spool, listings: Int, pause: Duration) {
   // Only a whole listing is recorded, with all of its files, and only once.
   claim before History.record(_, found, _) {
-    (last Spool.list(_) returned whole and identical(found, whole.found))
+    (last Spool.list(_) returned whole and identical(found, whole.spool.found))
       and Spool.list never failed
       and History.record.calls.size == Spool.list.calls.size - 1
   }
 
   claim before History.add_glimpses(_, glimpses) {
-    last Spool.list(_) returned whole and identical(glimpses, whole.glimpses)
+    last Spool.list(_) returned whole and identical(glimpses, whole.spool.glimpses)
   }
 
   var folder_times = Map<Text, FileTime>()
   for index in 0..listings {
     if index > 0 and tasks.sleep(pause) is not :woke { return }
-    began = Clock.monotonic()
-    snapshot = folders.list()
+    Listing { spool: snapshot, time, .. } = folders.list()
 
     // A large spool takes seconds to list, so rates use measured times and not the pause.
-    @times.push(began + (Clock.monotonic() - began) / 2)
+    @times.push(time)
     @headcounts.push(snapshot.headcount)
     @ended = Clock.now()
     if index > 0 and snapshot.folder_times != folder_times { @have_folders_changed = true }
