@@ -1,4 +1,6 @@
 // Follows each message from one listing to the next. Listings are numbered from 0.
+part tracing
+
 import ./listing { File, Fingerprint, Glimpses }
 import ./matching { Owners, has_namesake, is_listed, is_named_like, is_owned_below, keeps }
 
@@ -9,7 +11,7 @@ const clock_tolerance = 1m
 // when a missing message comes back, its departure is undone.
 pub data Message {
   file: File,                  // As it was last seen.
-  other_ids: List<Text> = [],  // Those of any other names that it had in the same listing.
+  other_ids: List<Text> = [],  // Those of any other names that it had when it was last listed.
   first: Size,
   last: Size,
   first_name: Text,

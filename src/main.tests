@@ -7,7 +7,12 @@ import server/scenarios {
 }
 
 fn with_tool(scene: fn()) {
-  scenarios.run(main, autostart: false, files: [("spool/.keep", "")], scene)
+  scenarios.run(
+    main,
+    autostart: false,
+    files: [("spool/.keep", ""), ("sent/.keep", ""), ("failed/.keep", "")],
+    scene,
+  )
 }
 
 // The names say nothing of the messages' ages.
@@ -23,6 +28,13 @@ fn deliver(from: Int, to: Int) {
 
 fn rename(from: Path, to: Path) {
   main_host().run_function(() => io.rename(from, to) catch e { panic("{e}") })
+}
+
+fn finish(from: Int, to: Int, folder: Path) {
+  for number in from..to {
+    name = path_of(number).trim_prefix("spool/")
+    rename("spool/{name}", "{folder}/{name}")
+  }
 }
 
 // Queues a message a minute.
@@ -397,5 +409,24 @@ test "a queue that drains during a slow listing still gets a finishing time" wit
 
     expect output.starts_with("Draining: the queue fell from 30 to 10 in ")
     expect output.contains("will be empty")
+  })
+}
+
+test "the report says what became of the departures" with scenarios {
+  (options, counts) = each(
+    ("--sent sent --failed failed", "9 sent, 3 failed, 6 untraced"),
+    ("--sent sent", "9 sent, 0 failed, 9 untraced"),
+    ("--failed failed", "0 sent, 3 failed, 15 untraced"),
+  )
+
+  with_tool(() => {
+    enqueue(0, 30)
+    output = survey_while("spool {options}", turn => {
+      finish(turn * 6, turn * 6 + 3, "sent")
+      finish(turn * 6 + 3, turn * 6 + 4, "failed")
+      deliver(turn * 6 + 4, turn * 6 + 6)
+    }).stdout()
+
+    expect output.contains("between two listings.\n\nDeparted: {counts}.\n")
   })
 }

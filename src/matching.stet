@@ -166,6 +166,22 @@ pub fn admit(edit owners: Owners, found: [File], known: Size) -> List<Size> {
   arrived
 }
 
+// Each file that's left joins a listed message that has its id, or else that id's holder, if any.
+pub fn join_known(edit owners: Owners, found: [File], holders: Map<Text, Size>) {
+  var named = Map<Str, Size>()
+  for file in found {
+    if owners.get(file.fingerprint) is some(owner) {
+      named[file.id] = owner
+    } else if holders.get(file.id) is some(holder) {
+      _ = named.get_or_insert(file.id, holder)
+    }
+  }
+
+  // Any of a file's names can join it to a message, and the others then lead there too.
+  for file in found { _ = join(file, edit owners, edit named) }
+  for file in reverse found { _ = join(file, edit owners, edit named) }
+}
+
 // If either the file or its id has a message, gives it to the other too, unless that has its own.
 fn join(file: File, edit owners: Owners, edit named: Map<Str, Size>) -> Bool {
   from file

@@ -3,6 +3,7 @@ import printf
 import unicode
 import ./flow { Interval }
 import ./forecast
+import ./ledger { Tally }
 import ./listing { Headcount }
 import ./order { Finding }
 import ./overtaking
@@ -14,14 +15,15 @@ pub fn render(taken: Survey, top: Int) -> Text {
 
   intervals = flow.intervals(taken.seen)
   elapsed = taken.elapsed_at(intervals.size)
-  sections = [
+  var sections: List<Text> = [
     outlook(intervals, taken.headcounts, elapsed),
     counts_table(taken, intervals),
     rates(intervals, elapsed),
-    service_order(order.infer(taken.seen)),
-    passed_over(taken, top),
   ]
 
+  if taken.has_finished_folders { sections.push(outcomes(taken.ledger.departures(taken.seen))) }
+  sections.push(service_order(order.infer(taken.seen)))
+  sections.push(passed_over(taken, top))
   (sections + cautions(taken, intervals)).join("\n")
 }
 
@@ -88,6 +90,14 @@ fn rate(count: Int, elapsed: Duration) -> Text {
   }
 
   "{shown} ({count.with_commas()} seen)"
+}
+
+fn outcomes(departed: Tally) -> Text {
+  "Departed: {sent_and_failed(departed)}, {departed.untraced.with_commas()} untraced.\n"
+}
+
+fn sent_and_failed(tally: Tally) -> Text {
+  "{tally.sent.with_commas()} sent, {tally.failed.with_commas()} failed"
 }
 
 fn service_order(finding: Finding) -> Text {

@@ -21,6 +21,14 @@ pub fn file(name: Str, inode: Int, written: Int) -> File {
   }
 }
 
+pub fn sent(name: Str, inode: Int, written: Int) -> File {
+  File { ..file(name, inode, written), folder: "sent", role: :sent }
+}
+
+pub fn failed(name: Str, inode: Int, written: Int) -> File {
+  File { ..file(name, inode, written), folder: "failed", role: :failed }
+}
+
 // The headcounts of listings of these sizes, during which nothing moved.
 pub fn exactly(counts: [Size]) -> List<Headcount> {
   counts.map(count => Headcount { fewest: count, most: count })

@@ -46,6 +46,8 @@ fn Spool.add_root(edit self, path: Path, role: Role) {
   roots.push(Root { path, role, stat, held })
 }
 
+pub fn Spool.has_finished_folders(self) -> Bool { not @finished_roots.is_empty() }
+
 pub data Listing {
   spool: Snapshot,
   finished: Snapshot,

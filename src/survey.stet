@@ -2,11 +2,14 @@
 import system { FileTime }
 import tasks
 import ./history { History }
+import ./ledger { Ledger }
 import ./listing { Headcount }
 import ./spool { Listing, Spool }
 
 pub type Survey {
   pub readonly seen: History = History(),
+  pub readonly ledger: Ledger = Ledger(),
+  pub readonly has_finished_folders: Bool = false,
   pub readonly times: List<MonotonicTime> = [],  // When each listing was taken.
   pub readonly headcounts: List<Headcount> = [],
   pub readonly ended: Moment,
@@ -29,10 +32,11 @@ pub fn Survey.run(edit self, folders: Spool, listings: Int, pause: Duration) {
     last Spool.list(_) returned whole and identical(glimpses, whole.spool.glimpses)
   }
 
+  @has_finished_folders = folders.has_finished_folders()
   var folder_times = Map<Text, FileTime>()
   for index in 0..listings {
     if index > 0 and tasks.sleep(pause) is not :woke { return }
-    Listing { spool: snapshot, time, .. } = folders.list()
+    Listing { spool: snapshot, finished, time } = folders.list()
 
     // A large spool takes seconds to list, so rates use measured times and not the pause.
     @times.push(time)
@@ -43,6 +47,7 @@ pub fn Survey.run(edit self, folders: Spool, listings: Int, pause: Duration) {
     if snapshot.is_outrun { @was_outrun = true }
     @seen.record(snapshot.found, @ended)
     @seen.add_glimpses(snapshot.glimpses)
+    @ledger.record(edit @seen, snapshot.found, finished.found)
 
     // Meeting a file's successor in a later sweep only shows that it has moved.
     extra_files = @seen.count_extra(snapshot.found[..snapshot.first_sweep_size])

@@ -1,0 +1,73 @@
+import ./samples { failed, file, sent, today }
+
+data Books { seen: History = History(), ledger: Ledger = Ledger() }
+
+fn books_of(listings: [List<File>]) -> Books {
+  var books = Books {}
+  for files in listings {
+    waiting = files.filter(one => one.role == :spool)
+    books.seen.record(waiting, today)
+    books.ledger.record(edit books.seen, waiting, files.filter(one => one.role != :spool))
+  }
+
+  books
+}
+
+// For each message that was in the spool, its first name, the listings it waited in and its state.
+fn stories(listings: [List<File>]) -> List<Text> {
+  Books { seen, ledger } = books_of(listings)
+  List
+    .filled_by(seen.messages.size, index => {
+      message = seen.messages[index]
+      "{message.first_name} {message.first}-{message.last} {ledger.state(seen, index)}"
+    })
+    .sorted()
+}
+
+test "a finished message is recognized by its unchanged file, or by its name" {
+  queued: List<File> = [file("a", 1, 10), file("b", 2, 20), file("c", 3, 30)]
+  expect stories([queued, [sent("z", 1, 10), failed("b.retry9", 4, 40), sent("y", 3, 50)]])
+    == ["a 0-0 sent", "b 0-0 failed", "c 0-0 untraced"]
+}
+
+test "waiting outranks failed, which outranks sent" {
+  (queued, done, bounced) = (file("a", 1, 10), sent("a", 2, 20), failed("a", 3, 30))
+  finished: List<File> = each([done, bounced], [bounced, done])
+  expect stories([[queued], [queued] + finished]) == ["a 0-1 waiting"]
+  expect stories([[queued], finished]) == ["a 0-0 failed"]
+}
+
+test "only the last listing decides" {
+  queued = file("a", 1, 10)
+  expect stories([[queued], [sent("a", 1, 10)], []]) == ["a 0-0 untraced"]
+  expect stories([[queued], [failed("a", 1, 10)], [sent("a", 1, 10)]]) == ["a 0-0 sent"]
+  expect stories([[queued], [], [], [sent("a", 2, 20)]]) == ["a 0-0 sent"]
+}
+
+test "a message that returns has waited all along, whatever was done to it meanwhile" {
+  (parked, back) =
+    each((failed("a", 2, 20), file("z", 2, 20)), (failed("z", 1, 10), file("z.retry1", 2, 20)))
+
+  expect stories([[file("a", 1, 10)], [parked], [back]]) == ["a 0-2 waiting"]
+}
+
+test "a finished name that a message has given up is free for another" {
+  z = sent("z", 1, 10)
+  expect stories([[file("a", 1, 10)], [sent("y", 1, 10)], [z], [file("y", 2, 20), z]])
+    == ["a 0-0 sent", "y 3-3 waiting"]
+}
+
+test "of two messages with one id, the one that left gets the finished file" {
+  (a, b) = (file("b.retry1", 1, 10), file("b", 2, 20))
+  before: List<List<File>> = [[file("a", 1, 10), b], [a, b]]
+  expect stories(before + [[a, sent("b", 3, 30)]]) == ["a 0-2 waiting", "b 0-1 sent"]
+  expect stories(before + [[b, sent("b", 3, 30)]]) == ["a 0-1 sent", "b 0-2 waiting"]
+  expect stories(before + [[sent("b", 3, 30), sent("b.retry", 4, 40)]])
+    == ["a 0-1 sent", "b 0-1 sent"]
+}
+
+test "a sent copy under an old name doesn't hide that a message then failed" {
+  done = sent("a", 2, 20)
+  expect stories([[file("a", 1, 10), done], [file("z", 1, 10), done], [failed("z", 3, 30), done]])
+    == ["a 0-1 failed"]
+}

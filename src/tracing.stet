@@ -1,0 +1,49 @@
+// Follows messages that were listed in the spool to their files in sent and failed folders.
+part of history
+
+// The index of the message that this file belongs to.
+pub fn History.owner(self, fingerprint: Fingerprint) -> Size? { @owners.get(fingerprint) }
+
+// Gives each new file in the latest listing to a known message that has its id, if there is one.
+// The files that are left over are no arrivals, and nothing starts or stops waiting.
+pub fn History.adopt(edit self, listed: [File]) {
+  require @listings >= 1
+
+  // Where messages share an id, those that have no file get the first pick.
+  matching.follow_rewrites(edit @owners, @messages, listed, @listings - 1)
+  var ids = Set<Text>()
+  for file in listed {
+    if not @owners.has(file.fingerprint) { ids.add(file.id) }
+  }
+
+  if not ids.is_empty() { matching.join_known(edit @owners, listed, @holders(ids)) }
+}
+
+// For each of these ids that a message has, the one that was in the spool last.
+pub fn History.holders(self, ids: Set<Text>) -> Map<Text, Size> {
+  var holders = Map<Text, Size>()
+  if ids.is_empty() { return holders }
+  for index, message in @messages {
+    for id in [message.file.id] + message.other_ids {
+      if not ids.has(id) { continue }
+      if holders.get(id) is some(other) and @messages[other].last >= message.last { continue }
+      holders[id] = index
+    }
+  }
+
+  holders
+}
+
+// Has each message that owns one of the latest listing's finished files be looked for under that
+// name next time. One that has left the spool gives up its earlier finished names.
+pub fn History.add_names(edit self, finished: [File]) {
+  for file in finished {
+    owner = @owners.get(file.fingerprint) else continue
+    if @messages[owner].last + 1 < @listings { @messages[owner].other_ids.clear() }
+  }
+
+  for file in finished {
+    owner = @owners.get(file.fingerprint) else continue
+    if file.id != @messages[owner].file.id { @messages[owner].other_ids.push(file.id) }
+  }
+}
