@@ -7,7 +7,7 @@ fn books_of(listings: [List<File>]) -> Books {
   for files in listings {
     waiting = files.filter(one => one.role == :spool)
     books.seen.record(waiting, today)
-    books.ledger.record(edit books.seen, waiting, files.filter(one => one.role != :spool))
+    books.ledger.record(edit books.seen, waiting, files.filter(one => one.role != :spool), today)
   }
 
   books
@@ -19,7 +19,7 @@ fn stories(listings: [List<File>]) -> List<Text> {
   List
     .filled_by(seen.messages.size, index => {
       message = seen.messages[index]
-      "{message.first_name} {message.first}-{message.last} {ledger.state(seen, index)}"
+      "{message.first_name} {message.first}-{message.last} {ledger.state(seen, :queued(index))}"
     })
     .sorted()
 }
@@ -70,4 +70,48 @@ test "a sent copy under an old name doesn't hide that a message then failed" {
   done = sent("a", 2, 20)
   expect stories([[file("a", 1, 10), done], [file("z", 1, 10), done], [failed("z", 3, 30), done]])
     == ["a 0-1 failed"]
+}
+
+// How many were never seen waiting and are sent or failed, and the paths of all that failed.
+fn unseen(listings: [List<File>]) -> Text {
+  Books { seen, ledger } = books_of(listings)
+  outcomes = ledger.outcomes(seen)
+  "{outcomes.unseen.sent} sent, {outcomes.unseen.failed} failed: {outcomes.failed_paths.join(" ")}"
+}
+
+test "mail that finishes unseen is counted once, unless it was there at the first listing" {
+  earlier: List<File> = [sent("a", 1, 10), failed("b", 2, 20)]
+  expect unseen([
+    earlier,
+    earlier + [sent("c", 3, 30), sent("d", 4, 40), sent("cleared", 5, 50)],
+    [
+      failed("a", 1, 10),
+      failed("b.retry", 6, 60),
+      sent("z", 3, 30),
+      failed("d", 7, 70),
+      sent("d", 4, 40),
+    ],
+  ]) == "1 sent, 1 failed: failed/d"
+}
+
+test "failed mail that's put back is an arrival, and is then no longer unseen" {
+  parked = failed("a", 1, 10)
+  start: List<List<File>> = each([[parked], [parked]], [[], [parked]])
+  back = each(file("z", 1, 10), file("a.retry1", 2, 20))
+  again = File { ..back, folder: "failed", role: :failed }
+  expect stories(start + [[back]]) == ["{back.name} 2-2 waiting"]
+  expect unseen(start + [[back, parked]]) == "0 sent, 0 failed: "
+  expect unseen(start + [[back], [again]]) == "0 sent, 0 failed: failed/{back.name}"
+}
+
+test "a message that's copied back and sent has failed while its old file stays" {
+  parked = failed("a", 1, 10)
+  expect stories([[parked], [file("a", 2, 20), parked], [sent("a", 2, 20), parked]])
+    == ["a 1-1 failed"]
+}
+
+test "a message that's renamed to look like earlier mail is still its own message" {
+  earlier = sent("b", 2, 20)
+  expect stories([[file("a", 1, 10), earlier], [file("b", 1, 10), earlier], [earlier]])
+    == ["a 0-1 untraced"]
 }

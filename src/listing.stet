@@ -17,6 +17,9 @@ pub data File { id: Text, folder: Text, name: Text, fingerprint: Fingerprint, ro
 
 pub fn File.path(self) -> Text { "{@folder}/{@name}" }
 
+// Sorts paths by their bytes on the disk, which needn't be UTF-8.
+pub fn path_order(path: Str) -> List<u8> { system.raw_name_bytes(path) }
+
 // A name that a folder had, but that was gone before it could be looked up.
 pub data Glimpse { folder: Text, name: Text, role: Role = :spool }
 

@@ -20,3 +20,8 @@ test "two files that only share an inode are two messages" {
 test "a file that was replaced can't displace its successor" {
   expect names([file("a", 1, 10), file("a", 2, 20), file("b", 1, 10)]) == ["a", "b"]
 }
+
+test "a byte that isn't UTF-8 sorts as that byte" {
+  stray = system.decode_file_name([0x80])
+  expect path_order("z") < path_order(stray) and path_order(stray) < path_order("é")
+}

@@ -31,7 +31,7 @@ data Options {
   failed: List<cli.File>,   // where it keeps mail that it has given up on
   listings: Listings = 7,   // how many listings to take
   pause: Pause = 5s,        // how long to wait between listings
-  top: Top = 10,            // how many passed-over messages to name
+  top: Top = 10,            // how many passed-over messages to name, and how many failed ones
   ignored: List<Pattern>,   // leave out what matches, as in .gitignore: tmp/ or '*.lock'
   retry_marks: List<Mark>,  // in a name, this text and all after it may change on a retry
   names_per_folder: Bool,   // files of one name in different folders are different messages

@@ -430,3 +430,42 @@ test "the report says what became of the departures" with scenarios {
     expect output.contains("between two listings.\n\nDeparted: {counts}.\n")
   })
 }
+
+test "failed mail is named in byte order and counted, and unseen mail is in no rate"
+    with scenarios {
+  sim.set_max_delay(0ms)
+  with_tool(() => {
+    write_file("failed/earlier.eml", "mail")
+    enqueue(0, 9)
+    output = survey_while("spool --sent sent --failed failed --top 2", turn => {
+      finish(turn * 2, turn * 2 + 2, if turn == 1 { "failed" } else { "sent" })
+      write_file("sent/quick-{turn}.eml", "mail")
+      if turn == 2 { write_file("failed/Two\nlines", "mail") }
+    }).stdout()
+
+    expect output.starts_with("""
+      Draining: the queue fell from 9 to 3 in 30s.
+      At that rate it will be empty in about 15s.
+      Failed during the survey: 3.
+
+      Time  Arrived  Departed  Retried  Waiting
+        0s                                    9
+       10s        0         2        0        7
+       20s        0         2        0        5
+       30s        0         2        0        3
+
+      Arrivals:    0.0 a minute (0 seen)
+      Departures:  12.0 a minute (6 seen)
+      Retries:     0.0 a minute (0 seen)
+      These leave out any message that came and went between two listings.
+
+      Departed: 4 sent, 2 failed, 0 untraced.
+      Never seen waiting: 3 sent, 1 failed.
+        failed/Two\u{fffd}lines
+        failed/order-010.eml
+      and 1 more (see --top)
+
+      Service order:
+      """)
+  })
+}

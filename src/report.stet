@@ -3,25 +3,26 @@ import printf
 import unicode
 import ./flow { Interval }
 import ./forecast
-import ./ledger { Tally }
-import ./listing { Headcount }
+import ./ledger { Outcomes, Tally }
+import ./listing { Headcount, path_order }
 import ./order { Finding }
 import ./overtaking
 import ./survey { Survey }
 
-// `top` is the most passed-over messages to name.
+// `top` is the most passed-over messages to name, and the most failed ones.
 pub fn render(taken: Survey, top: Int) -> Text {
   require taken.seen.listings >= 2
 
   intervals = flow.intervals(taken.seen)
   elapsed = taken.elapsed_at(intervals.size)
+  outcomes = taken.ledger.outcomes(taken.seen)
   var sections: List<Text> = [
-    outlook(intervals, taken.headcounts, elapsed),
+    outlook(intervals, taken.headcounts, elapsed) + failure_count(outcomes),
     counts_table(taken, intervals),
     rates(intervals, elapsed),
   ]
 
-  if taken.has_finished_folders { sections.push(outcomes(taken.ledger.departures(taken.seen))) }
+  if taken.has_finished_folders { sections.push(finished_mail(outcomes, top)) }
   sections.push(service_order(order.infer(taken.seen)))
   sections.push(passed_over(taken, top))
   (sections + cautions(taken, intervals)).join("\n")
@@ -54,6 +55,11 @@ fn outlook(intervals: [Interval], headcounts: [Headcount], elapsed: Duration) ->
         + "At that rate it will be empty in about {time_span(Duration.from_seconds(seconds))}{doubt}.\n"
     }
   }
+}
+
+fn failure_count(outcomes: Outcomes) -> Text {
+  count = outcomes.failed_paths.size
+  if count > 0 { "Failed during the survey: {count.with_commas()}.\n" } else { "" }
 }
 
 fn counts_table(taken: Survey, intervals: [Interval]) -> Text {
@@ -92,8 +98,19 @@ fn rate(count: Int, elapsed: Duration) -> Text {
   "{shown} ({count.with_commas()} seen)"
 }
 
-fn outcomes(departed: Tally) -> Text {
-  "Departed: {sent_and_failed(departed)}, {departed.untraced.with_commas()} untraced.\n"
+fn finished_mail(outcomes: Outcomes, top: Int) -> Text {
+  Outcomes { departed, unseen, failed_paths } = outcomes
+  var text = "Departed: {sent_and_failed(departed)}, {departed.untraced.with_commas()} untraced.\n"
+  text.add("Never seen waiting: {sent_and_failed(unseen)}.\n")
+  for path in failed_paths.sorted_by(path_order).first_items(top) {
+    text.add("  {printf.replace_control_chars(path)}\n")
+  }
+
+  text + beyond_top(failed_paths.size, top)
+}
+
+fn beyond_top(count: Int, top: Int) -> Text {
+  if count > top { "and {(count - top).with_commas()} more (see --top)\n" } else { "" }
 }
 
 fn sent_and_failed(tally: Tally) -> Text {
@@ -147,11 +164,7 @@ fn passed_over(taken: Survey, top: Int) -> Text {
   count = found.size.with_noun("message keeps", "messages keep")
   var text = "Passed over: {count} being overtaken.\n"
   text.add(unicode.format_table(rows, [:right, :right, :right, :right, :left]))
-  if found.size > top {
-    text.add("and {(found.size - top).with_commas()} more (see --top)\n")
-  }
-
-  text
+  text + beyond_top(found.size, top)
 }
 
 // Points out signs that the numbers above may mislead.

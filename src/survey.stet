@@ -47,7 +47,7 @@ pub fn Survey.run(edit self, folders: Spool, listings: Int, pause: Duration) {
     if snapshot.is_outrun { @was_outrun = true }
     @seen.record(snapshot.found, @ended)
     @seen.add_glimpses(snapshot.glimpses)
-    @ledger.record(edit @seen, snapshot.found, finished.found)
+    @ledger.record(edit @seen, snapshot.found, finished.found, @ended)
 
     // Meeting a file's successor in a later sweep only shows that it has moved.
     extra_files = @seen.count_extra(snapshot.found[..snapshot.first_sweep_size])

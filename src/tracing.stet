@@ -4,6 +4,13 @@ part of history
 // The index of the message that this file belongs to.
 pub fn History.owner(self, fingerprint: Fingerprint) -> Size? { @owners.get(fingerprint) }
 
+// Gives a file to this message, unless it has one already.
+pub fn History.give(edit self, fingerprint: Fingerprint, index: Size) {
+  require index < @messages.size
+
+  _ = @owners.get_or_insert(fingerprint, index)
+}
+
 // Gives each new file in the latest listing to a known message that has its id, if there is one.
 // The files that are left over are no arrivals, and nothing starts or stops waiting.
 pub fn History.adopt(edit self, listed: [File]) {
@@ -19,7 +26,7 @@ pub fn History.adopt(edit self, listed: [File]) {
   if not ids.is_empty() { matching.join_known(edit @owners, listed, @holders(ids)) }
 }
 
-// For each of these ids that a message has, the one that was in the spool last.
+// For each of these ids that a message has, the one that was recorded last.
 pub fn History.holders(self, ids: Set<Text>) -> Map<Text, Size> {
   var holders = Map<Text, Size>()
   if ids.is_empty() { return holders }
