@@ -3,12 +3,12 @@ import ./samples { exactly, file, history_of }
 // Makes a forecast from listings of these sizes, ten seconds apart.
 fn from_counts(counts: [Size]) -> Forecast { with_headcounts(counts, exactly(counts)) }
 
-fn with_headcounts(counts: [Size], headcounts: [Headcount]) -> Forecast {
+fn with_headcounts(counts: [Size], headcounts: [Headcount], failed: Size = 0) -> Forecast {
   listings = counts.map(count => List.filled_by(count, n => file("m{n}", n, n)))
   intervals =
     List.filled_by(counts.size - 1, at => { flow.intervals(history_of(listings[at..at + 2]))[0] })
 
-  predict(intervals, headcounts, intervals.size * 10_000)
+  predict(intervals, headcounts, intervals.size * 10_000, failed)
 }
 
 test from_counts {
@@ -22,6 +22,22 @@ test from_counts {
   [10, 20, 10]             => :level
   [5, 0]                   => :empty
   [0, 0]                   => :empty
+}
+
+fn with_failures(counts: [Size], failed: Size) -> Forecast {
+  with_headcounts(counts, exactly(counts), failed)
+}
+
+test with_failures {
+  [20, 18], 1  => :draining(90)
+  [20, 18], 2  => :failing
+  [20, 18], 3  => :failing
+  [5, 0], 4    => :empty
+  [5, 0], 5    => :failing
+  [9, 5, 5], 4 => :failing
+  [9, 9], 4    => :level
+  [9, 10], 4   => :growing
+  [0, 3, 0], 3 => :empty
 }
 
 // The count of messages goes from 100 to 80 and then 60, and the names are in these ranges.

@@ -469,3 +469,30 @@ test "failed mail is named in byte order and counted, and unseen mail is in no r
       """)
   })
 }
+
+test "a spool that gives up on its mail isn't draining, even if it empties" with scenarios {
+  sim.set_max_delay(0ms)
+  backlog = each(20, 3)
+  with_tool(() => {
+    enqueue(0, backlog)
+    process = survey_while("spool --failed failed", turn => finish(turn, turn + 1, "failed"))
+    expect process.stdout().starts_with("""
+      Not draining: the queue fell from {backlog} to {backlog - 3} in 30s, but only because mail failed.
+      Failed during the survey: 3.
+
+      Time
+      """)
+  })
+}
+
+test "mail that fails unseen doesn't stop a queue from draining" with scenarios {
+  with_tool(() => {
+    enqueue(0, 9)
+    output = survey_while("spool --failed failed", turn => {
+      deliver(turn, turn + 1)
+      write_file("failed/quick-{turn}.eml", "mail")
+    }).stdout()
+
+    expect output.starts_with("Draining") and output.contains("Failed during the survey: 3.\n\n")
+  })
+}

@@ -17,7 +17,8 @@ pub fn render(taken: Survey, top: Int) -> Text {
   elapsed = taken.elapsed_at(intervals.size)
   outcomes = taken.ledger.outcomes(taken.seen)
   var sections: List<Text> = [
-    outlook(intervals, taken.headcounts, elapsed) + failure_count(outcomes),
+    outlook(intervals, taken.headcounts, elapsed, outcomes.departed.failed)
+      + failure_count(outcomes),
     counts_table(taken, intervals),
     rates(intervals, elapsed),
   ]
@@ -28,14 +29,20 @@ pub fn render(taken: Survey, top: Int) -> Text {
   (sections + cautions(taken, intervals)).join("\n")
 }
 
-fn outlook(intervals: [Interval], headcounts: [Headcount], elapsed: Duration) -> Text {
+fn outlook(
+  intervals: [Interval],
+  headcounts: [Headcount],
+  elapsed: Duration,
+  failed: Size,
+) -> Text {
   first = intervals[0].earlier.with_commas()
   last = intervals[intervals.size - 1].later.with_commas()
   change = "from {first} to {last} in {time_span(elapsed)}"
-  match forecast.predict(intervals, headcounts, elapsed.ms()) {
+  match forecast.predict(intervals, headcounts, elapsed.ms(), failed) {
     :empty => "Empty: the queue went {change}.\n"
     :growing => "Not draining: the queue grew {change}.\n"
     :level => "Not draining: the queue went {change}.\n"
+    :failing => "Not draining: the queue fell {change}, but only because mail failed.\n"
     :stalled => "Not draining: the queue fell {change}, but has stopped shrinking.\n"
     :unclear => """
       Unclear: the count fell {change}, but the listings may be out by as much.

@@ -5,7 +5,7 @@ import ./samples { exactly, file, history_of }
 fn outlook_after(arrived: Size, departed: Size) -> Text {
   all = List.filled_by(100 + arrived, n => file("m{n}", n, n))
   intervals = flow.intervals(history_of([copy all[..100], copy all[departed..]]))
-  outlook(intervals, exactly([100, all.size - departed]), 1m)
+  outlook(intervals, exactly([100, all.size - departed]), 1m, 0)
 }
 
 test "a fall that random arrivals could explain is marked" {
@@ -15,7 +15,7 @@ test "a fall that random arrivals could explain is marked" {
 
 test "a fall that the headcounts don't bear out gets no time" {
   intervals = flow.intervals(history_of([[file("a", 1, 1), file("b", 2, 2)], [file("a", 1, 1)]]))
-  expect outlook(intervals, exactly([2, 2]), 1m) == """
+  expect outlook(intervals, exactly([2, 2]), 1m, 0) == """
     Unclear: the count fell from 2 to 1 in 1m 0s, but the listings may be out by as much.
     A longer --interval may settle it.
 
