@@ -1,6 +1,6 @@
 // Keeps track of what became of each message.
 import ./history { History }
-import ./listing { File, Fingerprint, Role }
+import ./listing { File, Fingerprint, Glimpses, Role }
 
 pub type State = waiting | failed | sent | untraced
 
@@ -25,6 +25,7 @@ pub fn Ledger.record(
   edit seen: History,
   waiting: [File],
   finished: [File],
+  glimpses: Glimpses,
   ended: Moment,
 ) {
   require seen.listings == @others.listings + 1
@@ -38,8 +39,12 @@ pub fn Ledger.record(
 
   @others.record(finished.filter(file => seen.owner(file.fingerprint) is none), ended)
   @find_requeued(seen, waiting)
+  for file in @glimpsed(seen, finished, glimpses) {
+    keep_trace(edit @traces, @owner_of(seen, file), file, seen.listings - 1)
+  }
+
   for file in finished {
-    owner = @owner(seen, file.fingerprint) else panic("every listed file has a message")
+    owner = @owner_of(seen, file)
     if owner is :queued(index) { seen.give(file.fingerprint, index) }
     keep_trace(edit @traces, owner, file, seen.listings - 1)
   }
@@ -52,6 +57,38 @@ pub fn Ledger.owner(self, seen: History, fingerprint: Fingerprint) -> Mail? {
   if seen.owner(fingerprint) is some(index) { return :queued(index) }
   other = try @others.owner(fingerprint)
   if @requeued.get(other) is some(index) { :queued(index) } else { :other(other) }
+}
+
+fn Ledger.owner_of(self, seen: History, file: File) -> Mail {
+  @owner(seen, file.fingerprint) else panic("every listed file has a message")
+}
+
+// A name that was gone before it could be looked up stands for a file of the message that has its
+// id, unless a later sweep caught up with it.
+fn Ledger.glimpsed(self, seen: History, finished: [File], glimpses: Glimpses) -> List<File> {
+  var ids = Set.of(glimpses.keys()), files = List<File>()
+  for file in finished {
+    if glimpses.get(file.id)?.role == file.role { ids.swap_remove(file.id) }
+  }
+
+  (queued, others) = (seen.holders(ids), @others.holders(ids))
+  for id, glimpse in glimpses {
+    fingerprint = if queued.get(id) is some(index) {
+      seen.messages[index].file.fingerprint
+    } else {
+      @others.messages[others.get(id) else continue].file.fingerprint
+    }
+
+    files.push(File {
+      id,
+      folder: glimpse.folder,
+      name: glimpse.name,
+      fingerprint,
+      role: glimpse.role,
+    })
+  }
+
+  files
 }
 
 // One of the others has been put in the spool if its file is there, or an arrival has its id.

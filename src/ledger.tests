@@ -1,3 +1,4 @@
+import ./listing { Glimpse }
 import ./samples { failed, file, sent, today }
 
 data Books { seen: History = History(), ledger: Ledger = Ledger() }
@@ -7,7 +8,13 @@ fn books_of(listings: [List<File>]) -> Books {
   for files in listings {
     waiting = files.filter(one => one.role == :spool)
     books.seen.record(waiting, today)
-    books.ledger.record(edit books.seen, waiting, files.filter(one => one.role != :spool), today)
+    books.ledger.record(
+      edit books.seen,
+      waiting,
+      files.filter(one => one.role != :spool),
+      Map(),
+      today,
+    )
   }
 
   books
@@ -114,4 +121,31 @@ test "a message that's renamed to look like earlier mail is still its own messag
   earlier = sent("b", 2, 20)
   expect stories([[file("a", 1, 10), earlier], [file("b", 1, 10), earlier], [earlier]])
     == ["a 0-1 untraced"]
+}
+
+// The state and path of the first listing's first message, after a listing with a glimpse of "a".
+fn after_glimpse(first: List<File>, finished: [File], role: Role) -> Text {
+  var seen = books_of([first]).seen, ledger = books_of([first]).ledger
+  glimpses: Glimpses = Map.of_pairs([("a", Glimpse { folder: "{role}", name: "a.retry1", role })])
+  seen.record([], today)
+  ledger.record(edit seen, [], finished, glimpses, today)
+  mail = ledger.owner(seen, first[0].fingerprint) else panic("the file was listed")
+  "{ledger.path(seen, mail)}: {ledger.state(seen, mail)}"
+}
+
+test "a finished name that couldn't be looked up still traces a known message" {
+  first = each(file("a", 1, 10), sent("a", 1, 10))
+  expect after_glimpse([first], [], :sent) == "sent/a.retry1: sent"
+  expect after_glimpse([first], [sent("z", 1, 10)], :sent) == "sent/z: sent"
+  expect after_glimpse([first], [sent("a", 2, 20)], :failed) == "failed/a.retry1: failed"
+  expect after_glimpse([file("b", 1, 10)], [], :sent) == "spool/b: untraced"
+}
+
+test "a finished name that turned out to be other mail's doesn't make a message sent" {
+  (own, other) = (file("z", 1, 10), sent("a", 2, 20))
+  var books = books_of([[own, other], [file("a", 1, 10), other]])
+  glimpses: Glimpses = Map.of_pairs([("a", Glimpse { folder: "sent", name: "a", role: :sent })])
+  books.seen.record([], today)
+  books.ledger.record(edit books.seen, [], [sent("a.retry1", 2, 20)], glimpses, today)
+  expect books.ledger.state(books.seen, :queued(0)) == :untraced
 }

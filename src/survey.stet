@@ -44,10 +44,10 @@ pub fn Survey.run(edit self, folders: Spool, listings: Int, pause: Duration) {
     @ended = Clock.now()
     if index > 0 and snapshot.folder_times != folder_times { @have_folders_changed = true }
     folder_times = snapshot.folder_times
-    if snapshot.is_outrun { @was_outrun = true }
+    if snapshot.is_outrun or finished.is_outrun { @was_outrun = true }
     @seen.record(snapshot.found, @ended)
     @seen.add_glimpses(snapshot.glimpses)
-    @ledger.record(edit @seen, snapshot.found, finished.found, @ended)
+    @ledger.record(edit @seen, snapshot.found, finished.found, finished.glimpses, @ended)
 
     // Meeting a file's successor in a later sweep only shows that it has moved.
     extra_files = @seen.count_extra(snapshot.found[..snapshot.first_sweep_size])

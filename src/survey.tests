@@ -4,6 +4,8 @@ import glob { GitPattern }
 import io
 import system { At, FakeDisk }
 import ./flow
+import ./ledger { State, Tally }
+import ./listing { Role }
 import ./naming { Naming }
 import ./report
 
@@ -152,4 +154,93 @@ test "a message that three sweeps miss is found, and one that four miss gets a n
   taken = survey_with(times(missed, :move(0)), 2)
   expect flow.intervals(taken.seen)[0].earlier == if missed == 3 { 4 } else { 3 }
   expect report.render(taken, 1).contains("Note: some names changed faster") == (missed == 4)
+}
+
+// Each time that any folder is read, this one moves some messages, and may retry them as it does.
+data Shift { slot: Slot, to: Role, is_retried: Bool }
+
+type Sorter {
+  turns: List<List<Shift>>,
+  roles: List<Role> = List.filled(backlog, Role.spool),
+  names: List<Text> = List.filled_by(backlog, slot => "m{slot}"),
+  reads: Int = 0,
+}
+
+Sorter is Fs {
+  forward begin,
+    read,
+    write,
+    list_with_stat,
+    stat_path,
+    prefetch,
+    mkdir,
+    mkdir_above,
+    rename,
+    remove
+
+  fn list(edit self, at: At) -> Fs.list {
+    names = Fs.list(at)
+    turn = copy (@turns.get(@reads) else [])
+    @reads += 1
+    for shift in turn {
+      name = if shift.is_retried { "m{shift.slot}.retry{@reads}" } else { @names[shift.slot] }
+      io.rename(
+        "./{@roles[shift.slot].name}/{@names[shift.slot]}",
+        "./{shift.to.name}/{name}",
+      ) catch e {
+        panic("{e}")
+      }
+
+      @roles[shift.slot] = shift.to
+      @names[shift.slot] = name
+    }
+
+    names
+  }
+}
+
+// The mailer rests during the first of two listings, which reads each of three folders twice.
+fn sort_with(turns: [List<Shift>]) -> Survey {
+  for slot in 0..backlog { Fs.write_file("spool/m{slot}", "mail") }
+  for folder in ["sent", "failed"] { Fs.write_file("{folder}/.keep", "") }
+  var taken = Survey()
+  with Fs = Sorter { turns: List.filled(6, List<Shift>()) + turns } {
+    taken.run(Spool(["spool"], [], Naming {}, ["sent"], ["failed"]), 2, 10s)
+  }
+
+  taken
+}
+
+type ReadIndex = Int where 0 <= it < 14
+
+test "a message that's moved straight to a folder is never untraced, whenever that is" (
+  moments: [ReadIndex; backlog],
+  failures: [Bool; backlog],
+  retries: [Bool; 14],
+) {
+  var turns = List.filled(14, List<Shift>())
+  for slot in 0..backlog {
+    to = if failures[slot] { Role.failed } else { Role.sent }
+    for at in moments[slot]..14 {
+      if at == moments[slot] or retries[at] {
+        turns[at].push(Shift { slot, to, is_retried: retries[at] })
+      }
+    }
+  }
+
+  taken = sort_with(turns)
+  for index, message in taken.seen.messages {
+    is_failed = failures[message.first_name[1] - '0']
+    state = taken.ledger.state(taken.seen, :queued(index))
+    expect state == :waiting or state == if is_failed { State.failed } else { State.sent }
+  }
+
+  expect taken.seen.messages.size == backlog
+  expect taken.ledger.outcomes(taken.seen).unseen == Tally { sent: 0, failed: 0, untraced: 0 }
+}
+
+test "a sent message that's renamed faster than it can be looked up is still sent" {
+  taken = sort_with(List.filled(14, [Shift { slot: 0, to: :sent, is_retried: true }]))
+  expect taken.ledger.outcomes(taken.seen).departed == Tally { sent: 1, failed: 0, untraced: 0 }
+  expect report.render(taken, 1).contains("Note: some names changed faster")
 }
