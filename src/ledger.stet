@@ -40,11 +40,11 @@ pub fn Ledger.record(
   @others.record(finished.filter(file => seen.owner(file.fingerprint) is none), ended)
   @find_requeued(seen, waiting)
   for file in @glimpsed(seen, finished, glimpses) {
-    keep_trace(edit @traces, @owner_of(seen, file), file, seen.listings - 1)
+    keep_trace(edit @traces, @owner_of(seen, file.fingerprint), file, seen.listings - 1)
   }
 
   for file in finished {
-    owner = @owner_of(seen, file)
+    owner = @owner_of(seen, file.fingerprint)
     if owner is :queued(index) { seen.give(file.fingerprint, index) }
     keep_trace(edit @traces, owner, file, seen.listings - 1)
   }
@@ -53,14 +53,14 @@ pub fn Ledger.record(
 }
 
 // The message that a file belongs to, if it was ever listed.
-pub fn Ledger.owner(self, seen: History, fingerprint: Fingerprint) -> Mail? {
+fn Ledger.owner(self, seen: History, fingerprint: Fingerprint) -> Mail? {
   if seen.owner(fingerprint) is some(index) { return :queued(index) }
   other = try @others.owner(fingerprint)
   if @requeued.get(other) is some(index) { :queued(index) } else { :other(other) }
 }
 
-fn Ledger.owner_of(self, seen: History, file: File) -> Mail {
-  @owner(seen, file.fingerprint) else panic("every listed file has a message")
+pub fn Ledger.owner_of(self, seen: History, listed: Fingerprint) -> Mail {
+  @owner(seen, listed) else panic("every listed file has a message")
 }
 
 // A name that was gone before it could be looked up stands for a file of the message that has its

@@ -21,26 +21,28 @@ type Folders = List<cli.File> where it.size > 0
 type Listings = Int where it >= 2, "must be at least 2"
 type Pause = Duration where it >= 1ms, "must be at least 1ms"
 type Top = Int where it >= 1, "must be at least 1"
-type Mark = Text where not it.is_empty(), "can't be empty"
+type Fragment = Text where not it.is_empty(), "can't be empty"
 type Pattern = Text where GitPattern.parse(it) is not none, "isn't a valid pattern"
 
 // Lists a mail spool several times, and reports whether it's draining. No message is opened.
 data Options {
   folders: Folders,
-  sent: List<cli.File>,     // where the mailer keeps sent mail, inside the spool or outside it
-  failed: List<cli.File>,   // where it keeps mail that it has given up on
-  listings: Listings = 7,   // how many listings to take
-  pause: Pause = 5s,        // how long to wait between listings
-  top: Top = 10,            // how many passed-over messages to name, and how many failed ones
-  ignored: List<Pattern>,   // leave out what matches, as in .gitignore: tmp/ or '*.lock'
-  retry_marks: List<Mark>,  // in a name, this text and all after it may change on a retry
-  names_per_folder: Bool,   // files of one name in different folders are different messages
+  sent: List<cli.File>,  // where the mailer keeps sent mail, inside the spool or outside it
+  failed: List<cli.File>,  // where it keeps mail that it has given up on
+  sought: List<Fragment>,  // in place of the report, say what became of mail with this in its name
+  listings: Listings = 7,  // how many listings to take
+  pause: Pause = 5s,  // how long to wait between listings
+  top: Top = 10,  // how many passed-over messages to name, and how many failed ones
+  ignored: List<Pattern>,  // leave out what matches, as in .gitignore: tmp/ or '*.lock'
+  retry_marks: List<Fragment>,  // in a name, this text and all after it may change on a retry
+  names_per_folder: Bool,  // files of one name in different folders are different messages
 }
 
 Options is cli.Cli {
   folders as "FOLDER"
   sent as "--sent FOLDER"
   failed as "--failed FOLDER"
+  sought as "--find TEXT"
   listings as "-n --listings N"
   pause as "-i --interval TIME"
   ignored as "-x --ignore PATTERN"
@@ -75,14 +77,20 @@ fn run(options: Options) -> u8 {
     Log.line("Taking {options.listings} listings, {options.pause} apart. Ctrl-C reports early.")
   }
 
-  var taken = Survey()
+  var taken = Survey(options.sought)
   taken.run(folders, options.listings, options.pause) catch e {
     if e.reason is not :canceled { Log.line("spool-survey: {e}") }
   }
 
   finished = taken.seen.listings
   if finished >= 2 {
-    Console.print(report.render(taken, options.top).trim_suffix("\n"))
+    text = if options.sought.is_empty() {
+      report.render(taken, options.top)
+    } else {
+      report.answers(taken)
+    }
+
+    Console.print(text.trim_suffix("\n"))
   }
 
   if finished == options.listings { return 0 }

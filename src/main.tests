@@ -248,8 +248,15 @@ test "the options say which files are messages" with scenarios {
 }
 
 test "a wrong command line exits with 2" with scenarios {
-  options =
-    each("", "spool -n 1", "spool -i 0s", "spool --top 0", "spool -x [", "spool --retry-mark=")
+  options = each(
+    "",
+    "spool -n 1",
+    "spool -i 0s",
+    "spool --top 0",
+    "spool -x [",
+    "spool --retry-mark=",
+    "spool --find=",
+  )
   with_tool(() => { expect run_command(options).exit_code == 2 })
 }
 
@@ -494,5 +501,174 @@ test "mail that fails unseen doesn't stop a queue from draining" with scenarios 
     }).stdout()
 
     expect output.starts_with("Draining") and output.contains("Failed during the survey: 3.\n\n")
+  })
+}
+
+// Surveys these files while nothing happens to them, and returns what's printed.
+fn answers_for(options: Str, paths: [Str]) -> Text {
+  for path in paths { write_file(path, "mail {path}") }
+  result = run_command("-n 2 -i 10ms {options}")
+  expect (result.exit_code, result.stderr) == (0, "")
+  result.stdout
+}
+
+test "each text is answered in turn, and a number is only found whole" with scenarios {
+  with_tool(() => {
+    output = answers_for(
+      "--sent spool/sent --failed spool/failed --find 19 --find 17 --find 18 --find 3 spool",
+      [
+        "spool/new/order-17.eml", "spool/new/order-170.eml", "spool/new/order-217.eml",
+        "spool/sent/order-18.eml", "spool/failed/order-19.eml.retry3",
+      ],
+    )
+    expect output == """
+      spool/failed/order-19.eml.retry3: failed
+      spool/new/order-17.eml: waiting, under 1m old, retries seen: 0
+      spool/sent/order-18.eml: sent
+      3: not found
+
+      """
+  })
+}
+
+test "a message that's in several folders has the first state that fits" with scenarios {
+  with_tool(() => {
+    output = answers_for("--sent sent --failed failed --find order spool", [
+      "spool/order-5.eml.retry1", "sent/order-5.eml", "sent/order-6.eml",
+      "failed/order-6.eml.retry2", "spool/order-7.eml", "failed/order-7.eml", "sent/order-8.eml",
+    ])
+    expect output == """
+      failed/order-6.eml.retry2: failed
+      sent/order-8.eml: sent
+      spool/order-5.eml.retry1: waiting, under 1m old, retries seen: 0
+      spool/order-7.eml: waiting, under 1m old, retries seen: 0
+
+      """
+  })
+}
+
+test "named folders are searched even if they're hidden or ignored" with scenarios {
+  with_tool(() => {
+    output = answers_for(
+      "-x sent/ -x *.lock --sent spool/sent --failed spool/.Failed --find order spool",
+      [
+        "spool/sent/2027/order-8.eml", "spool/sent/order-10.lock", "spool/sent/.order-11.eml",
+        "spool/.Failed/order-9.eml",
+      ],
+    )
+    expect output == """
+      spool/.Failed/order-9.eml: failed
+      spool/sent/2027/order-8.eml: sent
+
+      """
+  })
+}
+
+test "with --names-per-folder, a sent namesake is another message" with scenarios {
+  with_tool(() => {
+    output =
+      answers_for("--names-per-folder --sent sent --find 17 spool", ["spool/17.eml", "sent/17.eml"])
+    expect output == """
+      sent/17.eml: sent
+      spool/17.eml: waiting, under 1m old, retries seen: 0
+
+      """
+  })
+}
+
+test "answers follow the innermost folder, and ignore --top, folders' names and other cases"
+    with scenarios {
+  with_tool(() => {
+    output = answers_for(
+      "--top 1 --sent done --failed done/bounced --find .eml --find bounced --find Order done/queue",
+      ["done/order-1.eml", "done/bounced/order-2.eml", "done/queue/order-3.eml"],
+    )
+    expect output == """
+      done/bounced/order-2.eml: failed
+      done/order-1.eml: sent
+      done/queue/order-3.eml: waiting, under 1m old, retries seen: 0
+      bounced: not found
+      Order: not found
+
+      """
+  })
+}
+
+test "--find needs no sent folder" with scenarios {
+  with_tool(() => {
+    output = answers_for("--find 17 --find order-17 spool", [
+      "spool/sent/order-17.eml", "spool/170-17.eml", "spool/order-171.eml",
+    ])
+    expect output == """
+      spool/170-17.eml: waiting, under 1m old, retries seen: 0
+      spool/sent/order-17.eml: waiting, under 1m old, retries seen: 0
+      spool/sent/order-17.eml: waiting, under 1m old, retries seen: 0
+
+      """
+  })
+}
+
+test "--find follows messages through the survey" with scenarios {
+  sim.set_max_delay(0ms)
+  with_tool(() => {
+    write_file("spool/order-17.eml", "mail")
+    wait(1h)
+    for number in 18..22 { write_file("spool/order-{number}.eml", "mail") }
+    wait(2m)
+    options = "spool --sent sent --failed failed --find order --find 21 --find 3 --find retry"
+    process = survey_while(options, turn => {
+      rename(
+        if turn == 0 { "spool/order-17.eml" } else { "spool/order-17.eml.retry{turn}" },
+        "spool/order-17.eml.retry{turn + 1}",
+      )
+      match turn {
+        0 => {
+          rename("spool/order-18.eml", "sent/order-18.eml")
+          rename("spool/order-21.eml", "sent/unrelated")
+        }
+        1 => {
+          rename("spool/order-19.eml", "failed/order-19.eml")
+          remove_file("sent/unrelated")
+        }
+        else => remove_file("spool/order-20.eml")
+      }
+    })
+
+    expect process.exit_code() == 0
+    expect process.stdout() == """
+      failed/order-19.eml: failed
+      sent/order-18.eml: sent
+      sent/unrelated: untraced
+      spool/order-17.eml.retry3: waiting, 1h 2m old, retries seen: 3, passed over
+      spool/order-20.eml: untraced
+      sent/unrelated: untraced
+      3: not found
+      retry: not found
+
+      """
+  })
+}
+
+test "a message that's put back is answered once, and found by its failed name" with scenarios {
+  with_tool(() => {
+    write_file("failed/order-9.eml", "mail")
+    process = survey_while("spool --failed failed --find 9 --find .eml", turn => if turn == 1 {
+      rename("failed/order-9.eml", "spool/again.eml")
+    })
+
+    expect process.stdout() == "spool/again.eml: waiting, under 1m old, retries seen: 0\n".repeat(2)
+  })
+}
+
+test "an answer has one line, and no age if it's dated in the future" with scenarios {
+  with_tool(() => {
+    write_file("spool/two\nlines", "mail")
+    main_host().run_function(() => {
+      future = FileTime.from_seconds(1 << 33)
+      file_details.set_times("spool/two\nlines", future, future) catch e { panic("{e}") }
+    })
+
+    expect run_command("spool --names-per-folder --find two --find spool").stdout
+      == "spool/two\u{fffd}lines: waiting, age unknown, retries seen: 0\nspool: not found\n"
   })
 }

@@ -23,6 +23,9 @@ pub fn Naming.message_id(self, folder: Str, name: Str) -> Text {
   if @is_per_folder { "{folder}/{id}" } else { id }
 }
 
+// The name that an id was made from, without its folder or its retry marks.
+pub fn bare_name(id: Str) -> Str { id.cut_last('/').1 else id }
+
 // A mark at the very start is left alone, or all such names would be one message.
 fn before_mark(name: Str, mark: Str) -> Str {
   from name

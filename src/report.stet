@@ -3,8 +3,9 @@ import printf
 import unicode
 import ./flow { Interval }
 import ./forecast
-import ./ledger { Outcomes, Tally }
-import ./listing { Headcount, path_order }
+import ./history { Message }
+import ./ledger { Mail, Outcomes, Tally }
+import ./listing { Fingerprint, Headcount, path_order }
 import ./order { Finding }
 import ./overtaking
 import ./survey { Survey }
@@ -155,15 +156,11 @@ fn passed_over(taken: Survey, top: Int) -> Text {
   var rows: List<List<Text>> = [["Overtaken by", "Intervals", "Retries", "Age", "Message"]]
   for one in found.first_items(top) {
     message = one.message
-    watched = taken.elapsed_at(message.last) - taken.elapsed_at(message.first)
-
-    // Whatever its date says, a message is at least as old as the time that it's been watched.
-    age = message.written.map(written => time_span(max(taken.ended - written, watched)))
     rows.push([
       one.overtakers.with_commas(),
       "{one.intervals} of {message.last - message.first}",
       message.retried_at.size.with_commas(),
-      age else "unknown",
+      age_of(message, taken).map(time_span) else "unknown",
       printf.replace_control_chars(message.file.path()),
     ])
   }
@@ -172,6 +169,48 @@ fn passed_over(taken: Survey, top: Int) -> Text {
   var text = "Passed over: {count} being overtaken.\n"
   text.add(unicode.format_table(rows, [:right, :right, :right, :right, :left]))
   text + beyond_top(found.size, top)
+}
+
+// Whatever its date says, a message is at least as old as the time that it's been watched.
+fn age_of(message: Message, taken: Survey) -> Duration? {
+  watched = taken.elapsed_at(message.last) - taken.elapsed_at(message.first)
+  message.written.map(written => max(taken.ended - written, watched))
+}
+
+// Says what became of each message that the survey's searches found.
+pub fn answers(taken: Survey) -> Text {
+  require taken.seen.listings >= 2
+
+  overtaken = Set.of(overtaking.passed_over(taken.seen).map(one => one.message.file.fingerprint))
+  var text = ""
+  for search in taken.searches {
+    if search.hits.is_empty() {
+      text.add("{printf.replace_control_chars(search.text)}: not found\n")
+    }
+
+    found = Set.of(search.hits.map(hit => taken.ledger.owner_of(taken.seen, hit)))
+    paths = found.map(mail => (taken.ledger.path(taken.seen, mail), mail))
+    for (path, mail) in paths.sorted_by(one => path_order(one.0)) {
+      text.add("{printf.replace_control_chars(path)}: {answer(mail, taken, overtaken)}\n")
+    }
+  }
+
+  text
+}
+
+// `overtaken` has the file of each message that's passed over.
+fn answer(mail: Mail, taken: Survey, overtaken: Set<Fingerprint>) -> Text {
+  state = taken.ledger.state(taken.seen, mail)
+  (:waiting, :queued(index)) = (state, mail) else return state.name
+  message = taken.seen.messages[index]
+  age = match age_of(message, taken) {
+    some(span) if span < 1m => "under 1m old"
+    some(span) => "{time_span(span)} old"
+    none => "age unknown"
+  }
+
+  remark = if overtaken.has(message.file.fingerprint) { ", passed over" } else { "" }
+  "waiting, {age}, retries seen: {message.retried_at.size.with_commas()}{remark}"
 }
 
 // Points out signs that the numbers above may mislead.

@@ -4,11 +4,13 @@ import tasks
 import ./history { History }
 import ./ledger { Ledger }
 import ./listing { Headcount }
+import ./search { Search }
 import ./spool { Listing, Spool }
 
 pub type Survey {
   pub readonly seen: History = History(),
   pub readonly ledger: Ledger = Ledger(),
+  pub readonly searches: List<Search>,
   pub readonly has_finished_folders: Bool = false,
   pub readonly times: List<MonotonicTime> = [],  // When each listing was taken.
   pub readonly headcounts: List<Headcount> = [],
@@ -18,7 +20,9 @@ pub type Survey {
   pub readonly was_outrun: Bool = false,  // Whether names ever changed too fast to be looked up.
 }
 
-pub fn Survey.new() -> Survey { Survey { ended: Clock.now() } }
+pub fn Survey.new(sought: [Text] = []) -> Survey {
+  Survey { searches: sought.map(text => Search(text)), ended: Clock.now() }
+}
 
 pub fn Survey.run(edit self, folders: Spool, listings: Int, pause: Duration) {
   // Only a whole listing is recorded, with all of its files, and only once.
@@ -48,6 +52,10 @@ pub fn Survey.run(edit self, folders: Spool, listings: Int, pause: Duration) {
     @seen.record(snapshot.found, @ended)
     @seen.add_glimpses(snapshot.glimpses)
     @ledger.record(edit @seen, snapshot.found, finished.found, finished.glimpses, @ended)
+    for edit search in @searches {
+      search.look_through(snapshot.found)
+      search.look_through(finished.found)
+    }
 
     // Meeting a file's successor in a later sweep only shows that it has moved.
     extra_files = @seen.count_extra(snapshot.found[..snapshot.first_sweep_size])
