@@ -1,3 +1,4 @@
+import ./flow
 import ./listing { Glimpse }
 import ./samples { failed, file, sent, today }
 
@@ -148,4 +149,103 @@ test "a finished name that turned out to be other mail's doesn't make a message 
   books.seen.record([], today)
   books.ledger.record(edit books.seen, [], [sent("a.retry1", 2, 20)], glimpses, today)
   expect books.ledger.state(books.seen, :queued(0)) == :untraced
+}
+
+type Slot = Int where 0 <= it < 4
+
+type Step =
+  | write(Role)
+  | move(Slot, Role)
+  | rename(Slot, Role)  // To an unrelated name.
+  | rewrite(Slot, Role)
+  | duplicate(Slot, Role)
+  | remove(Slot)
+  | list
+
+// The mailer numbers its messages, so it knows which is which without looking at their files.
+data Held { number: Int, file: File }
+
+fn placed(one: File, role: Role) -> File { File { ..one, folder: role.name, role } }
+
+// Returns the listings. Between two, no message gets both an unrelated name and a new file, and
+// one with several files keeps its name, since nothing would be left to recognize it by.
+fn play(steps: [Step]) -> List<List<Held>> {
+  var held = List<Held>(), listings = List<List<Held>>(), changed = Set<Int>()
+  for clock, step in steps {
+    match step {
+      :write(role) =>
+        held.push(Held { number: clock, file: placed(file("m{clock}", clock, clock), role) })
+      :move(slot, role) => if slot < held.size { held[slot].file = placed(held[slot].file, role) }
+      :rename(slot, role) => if held.get(slot) is some(one)
+          and not changed.has(one.number)
+          and held.count(other => other.number == one.number) == 1 {
+        changed.add(one.number)
+        held[slot].file =
+          placed(File { ..file("moved{clock}", 0, 0), fingerprint: one.file.fingerprint }, role)
+      }
+      :rewrite(slot, role) | :duplicate(slot, role) => if held.get(slot) is some(one)
+          and not changed.has(one.number) {
+        changed.add(one.number)
+        held.push(Held { ..one, file: placed(file("{one.file.name}.retry", clock, clock), role) })
+        if step is :rewrite(_, _) { held.remove(slot) }
+      }
+      :remove(slot) => if slot < held.size { held.remove(slot) }
+      :list => {
+        listings.push(held)
+        changed.clear()
+      }
+    }
+  }
+
+  listings + [held]
+}
+
+fn holds(listing: [Held], number: Int, role: Role) -> Bool {
+  listing.any(one => one.number == number and one.file.role == role)
+}
+
+// The ticket's rule.
+fn state_in(listing: [Held], number: Int) -> State {
+  if holds(listing, number, :spool) { return :waiting }
+  if holds(listing, number, :failed) { return :failed }
+  if holds(listing, number, :sent) { :sent } else { :untraced }
+}
+
+fn count_states(states: [State]) -> Tally {
+  Tally {
+    sent: states.count(one => one == :sent),
+    failed: states.count(one => one == :failed),
+    untraced: states.count(one => one == :untraced),
+  }
+}
+
+test "the outcomes agree with the mailer's own records" (first: Role, steps: List<Step>) {
+  listings = play([Step.write(:spool), Step.write(first)] + steps)
+  Books { seen, ledger } = books_of(listings.map(listing => listing.map(one => one.file)))
+  var known = Map<Int, Mail>(), queued = List<State>(), quick = List<State>()
+  for at, listing in listings {
+    for one in listing {
+      mail = ledger.owner_of(seen, one.file.fingerprint)
+      state = state_in(listings[listings.size - 1], one.number)
+      expect ledger.state(seen, mail) == state
+      if known.get(one.number) is some(earlier) {
+        expect mail == earlier
+        continue
+      }
+
+      expect not known.values().has(mail)
+      known[one.number] = mail
+      if listings.find_where(each => holds(each, one.number, :spool)) is some(arrived) {
+        expect mail is :queued(index) and seen.messages[index].first == arrived
+        queued.push(state)
+      } else if at > 0 {
+        quick.push(state)
+      }
+    }
+  }
+
+  outcomes = ledger.outcomes(seen)
+  expect (outcomes.departed, outcomes.unseen) == (count_states(queued), count_states(quick))
+  expect outcomes.failed_paths.size == outcomes.departed.failed + outcomes.unseen.failed
+  expect flow.intervals(seen).sum(one => one.departed) == queued.count(state => state != :waiting)
 }
