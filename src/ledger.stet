@@ -11,11 +11,14 @@ pub type Mail = queued(Size) | other(Size)
 data Trace { role: Role, path: Text, listing: Size }
 
 pub type Ledger {
-  others: History = History(),  // Follows the finished mail that the spool was never seen with.
-  // For each of those that it then was, its index in the spool's.
+  // The mail that was finished when it was first listed. Here, "waiting" only means listed.
+  others: History = History(),
+
+  // For each of those that was later put in the spool, its index in the spool's history.
   requeued: Map<Size, Size> = Map(),
   traces: Map<Mail, Trace> = Map(),
 }
+  claim every _, trace in @traces { trace.listing < @others.listings }
 
 pub fn Ledger.new() -> Ledger { Ledger {} }
 
@@ -29,6 +32,33 @@ pub fn Ledger.record(
   ended: Moment,
 ) {
   require seen.listings == @others.listings + 1
+  require finished.all(file => file.role != :spool)
+  proved require every file in waiting { seen.is_in_latest(file) }
+
+  // Finished mail changes none of the spool's counts, ages or retries.
+  claim seen.extends(old seen)
+
+  // Each listed file's message is waiting, failed or sent, and the first of those that fits.
+  claim every file in waiting { @state_of(seen, file) == :waiting }
+  claim every file in finished {
+    @state_of(seen, file) is some(state)
+      and state != :untraced
+      and (file.role != :failed or state != :sent)
+  }
+
+  // No message is called sent or failed unless this listing found it in such a folder.
+  claim every mail, trace in @traces {
+    trace.listing < seen.listings - 1
+      or @has_file(seen, mail, trace.role, finished)
+      or @was_glimpsed(seen, mail, trace.role, glimpses)
+  }
+
+  // Nor is one called sent if this listing found it in the spool, or in a failed folder.
+  claim every mail, _ in @traces {
+    @state(seen, mail) != :sent
+      or ((every file in waiting { @owner(seen, file.fingerprint) != mail })
+        and not @has_file(seen, mail, :failed, finished))
+  }
 
   // A file that was seen before stays with its message, so the others' files can't be adopted.
   if not finished.is_empty() {
@@ -39,17 +69,19 @@ pub fn Ledger.record(
 
   @others.record(finished.filter(file => seen.owner(file.fingerprint) is none), ended)
   @find_requeued(seen, waiting)
-  for file in @glimpsed(seen, finished, glimpses) {
-    keep_trace(edit @traces, @owner_of(seen, file.fingerprint), file, seen.listings - 1)
-  }
-
   for file in finished {
-    owner = @owner_of(seen, file.fingerprint)
-    if owner is :queued(index) { seen.give(file.fingerprint, index) }
-    keep_trace(edit @traces, owner, file, seen.listings - 1)
+    invariant seen.extends(old seen)
+
+    if @owner_of(seen, file.fingerprint) is :queued(index) { seen.give(file.fingerprint, index) }
   }
 
   seen.add_names(finished)
+  @keep_traces(seen, @glimpsed(seen, finished, glimpses))
+  @keep_traces(seen, finished)
+}
+
+spec fn Ledger.state_of(self, seen: History, file: File) -> State? {
+  if @owner(seen, file.fingerprint) is some(mail) { @state(seen, mail) } else { none }
 }
 
 // The message that a file belongs to, if it was ever listed.
@@ -66,6 +98,12 @@ pub fn Ledger.owner_of(self, seen: History, listed: Fingerprint) -> Mail {
 // A name that was gone before it could be looked up stands for a file of the message that has its
 // id, unless a later sweep caught up with it.
 fn Ledger.glimpsed(self, seen: History, finished: [File], glimpses: Glimpses) -> List<File> {
+  claim every file in result {
+    glimpses.get(file.id)?.role == file.role and any message in seen.messages + @others.messages {
+      message.has_id(file.id) and message.file.fingerprint == file.fingerprint
+    }
+  }
+
   var ids = Set.of(glimpses.keys()), files = List<File>()
   for file in finished {
     if glimpses.get(file.id)?.role == file.role { ids.swap_remove(file.id) }
@@ -110,9 +148,55 @@ fn Ledger.find_requeued(edit self, seen: History, waiting: [File]) {
 }
 
 // A failed file outranks a sent one, and otherwise the latest sighting stands.
-fn keep_trace(edit traces: Map<Mail, Trace>, owner: Mail, file: File, now: Size) {
-  if file.role != :failed and role_at(traces.get(owner), now) == :failed { return }
-  traces[owner] = Trace { role: file.role, path: file.path(), listing: now }
+fn Ledger.keep_traces(edit self, seen: History, files: [File]) {
+  require @others.listings >= 1
+  claim every mail, trace in @traces {
+    (old @traces).get(mail) == trace
+      or (trace.listing == @others.listings - 1 and @has_file(seen, mail, trace.role, files))
+  }
+
+  claim every file in files { @is_traced(seen, file, files) }
+
+  now = @others.listings - 1
+  for at, file in files {
+    invariant every _, trace in @traces { trace.listing <= now }
+    invariant every mail, trace in @traces {
+      (old @traces).get(mail) == trace
+        or (trace.listing == now and @has_file(seen, mail, trace.role, files))
+    }
+
+    invariant every earlier in files[..at] { @is_traced(seen, earlier, files) }
+
+    owner = @owner_of(seen, file.fingerprint)
+    if file.role != :failed and role_at(@traces.get(owner), now) == :failed { continue }
+    @traces[owner] = Trace { role: file.role, path: file.path(), listing: now }
+  }
+}
+
+// The file's message was traced in the latest listing: as failed, or else by one of these files.
+spec fn Ledger.is_traced(self, seen: History, file: File, files: [File]) -> Bool {
+  @owner(seen, file.fingerprint) is some(mail)
+    and role_at(@traces.get(mail), @others.listings - 1) is some(role)
+    and (role == :failed or (file.role != :failed and @has_file(seen, mail, role, files)))
+}
+
+spec fn Ledger.has_file(self, seen: History, mail: Mail, role: Role, files: [File]) -> Bool {
+  any file in files { file.role == role and @owner(seen, file.fingerprint) == mail }
+}
+
+// A folder of this role had a name with the message's id, which was gone before it was looked up.
+spec fn Ledger.was_glimpsed(
+  self,
+  seen: History,
+  mail: Mail,
+  role: Role,
+  glimpses: Glimpses,
+) -> Bool {
+  any id, glimpse in glimpses {
+    glimpse.role == role and any message in seen.messages + @others.messages {
+      message.has_id(id) and @owner(seen, message.file.fingerprint) == mail
+    }
+  }
 }
 
 fn role_at(trace: read Trace?, listing: Int) -> Role? {
@@ -121,6 +205,14 @@ fn role_at(trace: read Trace?, listing: Int) -> Role? {
 
 // The state at the last listing.
 pub fn Ledger.state(self, seen: History, mail: Mail) -> State {
+  claim (result == :waiting)
+    == (mail is :queued(index) and seen.messages[index].last == seen.listings - 1)
+  claim if result is :sent | :failed {
+    @traces.get(mail) is some(trace)
+      and trace.listing == seen.listings - 1
+      and trace.role == if result == :sent { Role.sent } else { Role.failed }
+  }
+
   now = seen.listings - 1
   if mail is :queued(index) and seen.messages[index].last == now { return :waiting }
   match role_at(@traces.get(mail), now) {
@@ -151,6 +243,14 @@ pub data Outcomes {
 }
 
 pub fn Ledger.outcomes(self, seen: History) -> Outcomes {
+  // Every departure is exactly one of sent, failed and untraced.
+  claim result.departed.sent + result.departed.failed + result.departed.untraced
+    == seen.messages.count(message => message.last < seen.listings - 1)
+
+  claim result.departed.sent == @count_queued(seen, :sent)
+  claim result.departed.failed == @count_queued(seen, :failed)
+  claim result.failed_paths.size == result.departed.failed + result.unseen.failed
+
   queued = List.filled_by(seen.messages.size, index => Mail.queued(index))
   var unseen = List<Mail>()
   for index, message in @others.messages {
@@ -165,7 +265,14 @@ pub fn Ledger.outcomes(self, seen: History) -> Outcomes {
   }
 }
 
+spec fn Ledger.count_queued(self, seen: History, state: State) -> Int {
+  range_list(0, seen.messages.size).count(index => @state(seen, :queued(index)) == state)
+}
+
 fn Ledger.tally(self, seen: History, mail: [Mail]) -> Tally {
+  claim result.sent + result.failed + result.untraced
+    == mail.count(one => @state(seen, one) != :waiting)
+
   Tally {
     sent: mail.count(one => @state(seen, one) == :sent),
     failed: mail.count(one => @state(seen, one) == :failed),

@@ -168,8 +168,15 @@ pub fn admit(edit owners: Owners, found: [File], known: Size) -> List<Size> {
 
 // Each file that's left joins a listed message that has its id, or else that id's holder, if any.
 pub fn join_known(edit owners: Owners, found: [File], holders: Map<Text, Size>) {
+  claim keeps(owners, old owners)
+
+  // No message is made up.
+  claim every _, owner in owners { is_among(owner, old owners, holders) }
+
   var named = Map<Str, Size>()
   for file in found {
+    invariant every _, owner in named { is_among(owner, owners, holders) }
+
     if owners.get(file.fingerprint) is some(owner) {
       named[file.id] = owner
     } else if holders.get(file.id) is some(holder) {
@@ -178,8 +185,21 @@ pub fn join_known(edit owners: Owners, found: [File], holders: Map<Text, Size>) 
   }
 
   // Any of a file's names can join it to a message, and the others then lead there too.
-  for file in found { _ = join(file, edit owners, edit named) }
-  for file in reverse found { _ = join(file, edit owners, edit named) }
+  for file in found {
+    invariant keeps(owners, old owners)
+    invariant every _, owner in named { is_among(owner, old owners, holders) }
+    invariant every _, owner in owners { is_among(owner, old owners, holders) }
+
+    _ = join(file, edit owners, edit named)
+  }
+
+  for file in reverse found {
+    invariant keeps(owners, old owners)
+    invariant every _, owner in named { is_among(owner, old owners, holders) }
+    invariant every _, owner in owners { is_among(owner, old owners, holders) }
+
+    _ = join(file, edit owners, edit named)
+  }
 }
 
 // If either the file or its id has a message, gives it to the other too, unless that has its own.
@@ -199,6 +219,10 @@ fn join(file: File, edit owners: Owners, edit named: Map<Str, Size>) -> Bool {
 
 pub spec fn keeps(after: Owners, before: Owners) -> Bool {
   every fingerprint, owner in before { after.get(fingerprint) == owner }
+}
+
+spec fn is_among(index: Size, owners: Owners, holders: Map<Text, Size>) -> Bool {
+  (any _, owner in owners { owner == index }) or any _, holder in holders { holder == index }
 }
 
 spec fn owns(index: Int, file: File, owners: Owners) -> Bool {

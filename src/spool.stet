@@ -77,12 +77,7 @@ data Tally { steady: Size = 0, fresh: Size = 0 }
 
 // Fails if any folder can't be read, since its messages would look as if they had departed.
 pub fn Spool.list(self) -> Listing {
-  claim if succeeds {
-    io.Folder.open_to_read never failed
-      and (every io.Folder.subfolder(_, _) failed e { e.reason is :missing })
-      and (every io.Folder.list_names(_, _) failed e { e.reason is :missing })
-      and (every io.Folder.stat(_, _) failed e { e.reason is :missing })
-  }
+  claim if succeeds { was_all_readable() }
 
   // Finished mail is looked for both before and after the spool, so that a message that moves
   // either way is found on one side. Sweeping them together would let a large archive draw out the
@@ -95,7 +90,18 @@ pub fn Spool.list(self) -> Listing {
   Listing { spool, finished: @settle(@finished_roots, finished), time }
 }
 
+// Nothing failed to be read, but for subfolders and names that had vanished.
+spec fn was_all_readable() -> Bool {
+  io.Folder.open_to_read never failed
+    and (every io.Folder.subfolder(_, _) failed e { e.reason is :missing })
+    and (every io.Folder.list_names(_, _) failed e { e.reason is :missing })
+    and (every io.Folder.stat(_, _) failed e { e.reason is :missing })
+}
+
+// Sweeps these folders until they're at rest.
 fn Spool.settle(self, roots: [Root], take progress: Progress) -> Snapshot {
+  claim if succeeds { was_all_readable() }
+
   for sweep in 0..max_sweeps {
     progress.has_news = false
     progress.snapshot.is_outrun = false
@@ -120,6 +126,8 @@ fn Progress.update_headcount(edit self) {
 }
 
 fn Spool.sweep(self, root: Root, edit progress: Progress) {
+  claim if succeeds { was_all_readable() }
+
   top = io.Folder.open_to_read(root.path)
 
   // A spool that's unmounted leaves an empty folder in its place.

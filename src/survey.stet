@@ -5,7 +5,7 @@ import ./history { History }
 import ./ledger { Ledger }
 import ./listing { Headcount }
 import ./search { Search }
-import ./spool { Listing, Spool }
+import ./spool { Listing, Snapshot, Spool }
 
 pub type Survey {
   pub readonly seen: History = History(),
@@ -26,10 +26,20 @@ pub fn Survey.new(sought: [Text] = []) -> Survey {
 
 pub fn Survey.run(edit self, folders: Spool, listings: Int, pause: Duration) {
   // Only a whole listing is recorded, with all of its files, and only once.
-  claim before History.record(_, found, _) {
-    (last Spool.list(_) returned whole and identical(found, whole.spool.found))
+  claim before Survey.record_spool(_, snapshot) {
+    (last Spool.list(_) returned whole and identical(snapshot, whole.spool))
       and Spool.list never failed
-      and History.record.calls.size == Spool.list.calls.size - 1
+      and Survey.record_spool.calls.size == Spool.list.calls.size - 1
+  }
+
+  claim before Ledger.record(_, _, waiting, finished, glimpses, _) {
+    (last Spool.list(_) returned whole
+        and identical(waiting, whole.spool.found)
+        and identical(finished, whole.finished.found)
+        and identical(glimpses, whole.finished.glimpses))
+      and Spool.list never failed
+      and Survey.record_spool.calls.size == Spool.list.calls.size
+      and Ledger.record.calls.size == Spool.list.calls.size - 1
   }
 
   claim before History.add_glimpses(_, glimpses) {
@@ -39,6 +49,9 @@ pub fn Survey.run(edit self, folders: Spool, listings: Int, pause: Duration) {
   @has_finished_folders = folders.has_finished_folders()
   var folder_times = Map<Text, FileTime>()
   for index in 0..listings {
+    invariant Survey.record_spool.calls.size == Spool.list.calls.size
+    invariant Ledger.record.calls.size == Spool.list.calls.size
+
     if index > 0 and tasks.sleep(pause) is not :woke { return }
     Listing { spool: snapshot, finished, time } = folders.list()
 
@@ -49,8 +62,7 @@ pub fn Survey.run(edit self, folders: Spool, listings: Int, pause: Duration) {
     if index > 0 and snapshot.folder_times != folder_times { @have_folders_changed = true }
     folder_times = snapshot.folder_times
     if snapshot.is_outrun or finished.is_outrun { @was_outrun = true }
-    @seen.record(snapshot.found, @ended)
-    @seen.add_glimpses(snapshot.glimpses)
+    @record_spool(snapshot)
     @ledger.record(edit @seen, snapshot.found, finished.found, finished.glimpses, @ended)
     for edit search in @searches {
       search.look_through(snapshot.found)
@@ -61,6 +73,18 @@ pub fn Survey.run(edit self, folders: Spool, listings: Int, pause: Duration) {
     extra_files = @seen.count_extra(snapshot.found[..snapshot.first_sweep_size])
     @extra_files = max(@extra_files, extra_files)
   }
+}
+
+fn Survey.record_spool(edit self, snapshot: Snapshot) {
+  claim before History.record(_, found, _) {
+    identical(found, snapshot.found) and History.record.calls.size == 0
+  }
+
+  claim @seen.listings == old @seen.listings + 1
+  claim every file in snapshot.found { @seen.is_in_latest(file) }
+
+  @seen.record(snapshot.found, @ended)
+  @seen.add_glimpses(snapshot.glimpses)
 }
 
 // The time from the first listing to this one.

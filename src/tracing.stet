@@ -2,11 +2,31 @@
 part of history
 
 // The index of the message that this file belongs to.
-pub fn History.owner(self, fingerprint: Fingerprint) -> Size? { @owners.get(fingerprint) }
+pub fn History.owner(self, fingerprint: Fingerprint) -> Size? {
+  claim if result is some(index) { index < @messages.size }
+
+  @owners.get(fingerprint)
+}
+
+// Whether the file belongs to a message that the latest listing counts as waiting.
+pub spec fn History.is_in_latest(self, file: File) -> Bool {
+  @owner(file.fingerprint) is some(index) and @messages[index].last == @listings - 1
+}
+
+// Finished files were added, and no message has arrived, departed, been retried or changed its age.
+pub spec fn History.extends(self, before: History) -> Bool {
+  @listings == before.listings
+    and keeps(@owners, before.owners)
+    and @messages.size == before.messages.size
+    and every index, message in @messages {
+      message == Message { ..before.messages[index], other_ids: message.other_ids }
+    }
+}
 
 // Gives a file to this message, unless it has one already.
 pub fn History.give(edit self, fingerprint: Fingerprint, index: Size) {
   require index < @messages.size
+  claim @extends(old self)
 
   _ = @owners.get_or_insert(fingerprint, index)
 }
@@ -15,6 +35,7 @@ pub fn History.give(edit self, fingerprint: Fingerprint, index: Size) {
 // The files that are left over are no arrivals, and nothing starts or stops waiting.
 pub fn History.adopt(edit self, listed: [File]) {
   require @listings >= 1
+  claim @extends(old self)
 
   // Where messages share an id, those that have no file get the first pick.
   matching.follow_rewrites(edit @owners, @messages, listed, @listings - 1)
@@ -28,6 +49,10 @@ pub fn History.adopt(edit self, listed: [File]) {
 
 // For each of these ids that a message has, the one that was recorded last.
 pub fn History.holders(self, ids: Set<Text>) -> Map<Text, Size> {
+  claim every id, index in result {
+    ids.has(id) and index < @messages.size and @messages[index].has_id(id)
+  }
+
   var holders = Map<Text, Size>()
   if ids.is_empty() { return holders }
   for index, message in @messages {
@@ -44,6 +69,8 @@ pub fn History.holders(self, ids: Set<Text>) -> Map<Text, Size> {
 // Has each message that owns one of the latest listing's finished files be looked for under that
 // name next time. One that has left the spool gives up its earlier finished names.
 pub fn History.add_names(edit self, finished: [File]) {
+  claim @extends(old self) and identical(@owners, old @owners)
+
   for file in finished {
     owner = @owners.get(file.fingerprint) else continue
     if @messages[owner].last + 1 < @listings { @messages[owner].other_ids.clear() }
