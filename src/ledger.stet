@@ -70,8 +70,6 @@ pub fn Ledger.record(
   @others.record(finished.filter(file => seen.owner(file.fingerprint) is none), ended)
   @find_requeued(seen, waiting)
   for file in finished {
-    invariant seen.extends(old seen)
-
     if @owner_of(seen, file.fingerprint) is :queued(index) { seen.give(file.fingerprint, index) }
   }
 

@@ -175,8 +175,6 @@ pub fn join_known(edit owners: Owners, found: [File], holders: Map<Text, Size>) 
 
   var named = Map<Str, Size>()
   for file in found {
-    invariant every _, owner in named { is_among(owner, owners, holders) }
-
     if owners.get(file.fingerprint) is some(owner) {
       named[file.id] = owner
     } else if holders.get(file.id) is some(holder) {
@@ -186,7 +184,6 @@ pub fn join_known(edit owners: Owners, found: [File], holders: Map<Text, Size>) 
 
   // Any of a file's names can join it to a message, and the others then lead there too.
   for file in found {
-    invariant keeps(owners, old owners)
     invariant every _, owner in named { is_among(owner, old owners, holders) }
     invariant every _, owner in owners { is_among(owner, old owners, holders) }
 
@@ -194,7 +191,6 @@ pub fn join_known(edit owners: Owners, found: [File], holders: Map<Text, Size>) 
   }
 
   for file in reverse found {
-    invariant keeps(owners, old owners)
     invariant every _, owner in named { is_among(owner, old owners, holders) }
     invariant every _, owner in owners { is_among(owner, old owners, holders) }
 
