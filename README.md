@@ -1,10 +1,11 @@
 # spool-survey
 
-Is the spool draining? This Linux tool lists a mail spool several times, without opening or claiming a message. It follows messages through retry renames, and reports the arrival and departure rates, the order of service, the likely time to empty, and the messages that keep being overtaken.
+Is the spool draining? This Linux tool lists a mail spool several times, without opening or claiming a message. It follows messages through retry renames, and reports the arrival and departure rates, the order of service, the likely time to empty, and the messages that keep being overtaken. Told where the mailer keeps finished mail, it also says what was sent and what failed.
 
     stet build
     tmp/main /var/spool/orders
-    tmp/main -n 13 -i 1m --ignore sent/ --ignore '*.lock' /var/spool/orders
+    tmp/main -n 13 -i 1m --ignore '*.lock' --sent /var/mail/sent --failed /var/mail/failed /var/spool/orders
+    tmp/main --sent /var/mail/sent --failed /var/mail/failed --find 17 /var/spool/orders
 
 It needs permission to list and search the folders, and none on the messages. A report looks like this:
 
@@ -39,14 +40,40 @@ Name one or more folders. Together with their subfolders, they're one queue.
 
 | Option | Meaning |
 |-|-|
+| `--sent FOLDER` | Where the mailer keeps sent mail, inside the spool or outside it. May be repeated. |
+| `--failed FOLDER` | Where it keeps mail that it has given up on. May be repeated. |
+| `--find TEXT` | In place of the report, say what became of each message with TEXT in its name. May be repeated. |
 | `-n`, `--listings N` | How many listings to take. The default is 7. |
 | `-i`, `--interval TIME` | How long to wait between them. The default is 5s. |
-| `--top N` | How many passed-over messages to name. The default is 10. |
-| `-x`, `--ignore PATTERN` | Leave out what matches, as in .gitignore. Use it for drafts, locks, delivered mail and lost+found. May be repeated. |
+| `--top N` | How many passed-over messages to name, and how many failed ones. The default is 10. |
+| `-x`, `--ignore PATTERN` | Leave out what matches, as in .gitignore. Use it for drafts, locks and lost+found. May be repeated. |
 | `--retry-mark TEXT` | In a name, this text and all after it may change on a retry. May be repeated. |
 | `--names-per-folder` | Files of one name in different folders are different messages. |
 
-It exits with 0 after a whole survey, whatever it found, with 1 if a folder couldn't be read, with 2 for a wrong command line, and with 101 if the report couldn't be written. After Ctrl-C or an unreadable folder, it reports on the listings that it finished, if there are at least two.
+It exits with 0 after a whole survey, whatever it found, with 1 if a folder couldn't be read, with 2 for a wrong command line, such as one folder named as two kinds, and with 101 if the report couldn't be written. After Ctrl-C or an unreadable folder, it reports on the listings that it finished, if there are at least two.
+
+## What became of the mail
+
+At the last listing, a message is *waiting* if it's in the spool, or else *failed* if it's in a failed folder, or else *sent* if it's in a sent folder, and otherwise *untraced*. It's recognized in those folders just as a retry is. Only a departure that's sent is a delivery.
+
+With `--sent` or `--failed`, this follows the rates:
+
+    Departed: 9 sent, 2 failed, 4 untraced.
+    Never seen waiting: 40 sent, 1 failed.
+      failed/order-19.eml
+      failed/order-23.eml
+    and 1 more (see --top)
+
+The second line is mail that reached those folders after the first listing without being listed in the spool. The paths are the failed messages of both lines, and their number is under the headline too. A queue that fell by no more than its failed departures is "Not draining", and gets no finishing time.
+
+`--find` takes the same survey, and answers each TEXT in turn, with a line for each message or `TEXT: not found`:
+
+    failed/order-19.eml: failed
+    sent/order-18.eml: sent
+    spool/order-17.eml.retry3: waiting, 1h 2m old, retries seen: 3, passed over
+    spool/order-20.eml: untraced
+
+It looks at every name that a message was listed under, without folders and retry marks. Case matters, and 17 doesn't find order-170.eml.
 
 ## How a retry is recognized
 
@@ -60,13 +87,16 @@ A file is a message that was seen before if either of these holds:
 - A message that comes and goes between two listings is never seen, so the rates are lower bounds. With a newest-first mailer that can be most of the traffic. The time to empty uses the net change, which is unaffected.
 - A retry that both changes the file and gives it an unrelated name looks like a departure and an arrival.
 - Two messages whose names differ only by retry marks are counted as one, unless both were listed before their names came to match.
+- Names are taken never to be reused. A new message with the name of one in a sent or failed folder is that message, and has failed for as long as the failed file stays.
+- A mark that's given with `--retry-mark` has to follow the extension, so with `#`, `17#1.eml` doesn't match `17.eml`.
 - A message that's out of sight throughout the last listing looks departed. That includes one that's been given a hidden or ignored name.
+- Finished mail that's cleared away before the last listing is untraced.
 - A draft is a message unless it's ignored. If a listing catches one that then replaces a waiting message, that message looks departed.
 - A listing counts every message that it saw while it ran, so a slow one counts too many. If a fall in the count could be due to that, the report calls it unclear, and gives no time to empty. After a slow first listing, a time that is given can be as little as half the true one.
 - A message that's renamed many times a second can be missed, and look like an arrival or a departure. The report has a note if it sees names change that fast.
 - Age comes from a file's modification time when it's first seen, so a message that was rewritten before the survey looks younger than it is.
 
-A listing of a million messages took about 4 seconds, and a survey of them about 800 MB.
+A listing of a million messages took about 4 seconds, and a survey of them about 800 MB. Sent and failed folders are listed in full too: with a million more there, a listing took about 9 seconds, and the survey 1.6 GB.
 
 ## What's proved, and what's tested
 
@@ -77,7 +107,10 @@ Proved, for any listings:
 - If a name was gone before it could be looked up, and has the id of the name that a known message is shown under, a message with that id is counted as waiting.
 - A known message is only found in a listing that has one of its files, or a name with its id. A new file is an arrival unless it shares an id with the message that it joins, or with another of that message's files. No two arrivals in a listing are shown under one id, and none was listed under the id of a known file in that listing.
 - An interval's retries are the messages that were waiting at both of its ends, and were followed to a moved or changed file or came back after being missed. None of them is among its departures.
-- A finishing time is worked out exactly when messages are left and both the count of messages and the count of names fell, over the whole survey and over its last third, with the names falling at least half as far in all. It's the time that the survey's net rate needs to clear the messages.
+- A finishing time is worked out exactly when messages are left and both the count of messages and the count of names fell, over the whole survey and over its last third, with the names falling at least half as far in all, and the messages by more than the failed departures. It's the time that the survey's net rate needs to clear the messages. A fall is put down to failure exactly when it's no more than the failed departures.
+- Every departure is exactly one of sent, failed and untraced.
+- A message is called sent only if the last listing found its file in a sent folder, or a name there with its id that was gone before it could be looked up. It's never called sent if that listing found a file of its in the spool or a failed folder, nor untraced if it found one anywhere. A message with a file in the spool is waiting.
+- Adding a listing's sent and failed files changes no message's arrival, departure, retries or age.
 - A message is called passed over exactly when it's still waiting, and younger ones departed in at least two intervals. Its counts of overtakers and of intervals are exact, and the most overtaken come first. Its age is that of the listing and the file that it was first seen with, whatever its retries do.
 - A listing fails if a folder or a name can't be read, for any reason but that it has vanished. A listing that failed is never recorded, and one that's recorded has all the files that were found.
 
@@ -89,9 +122,12 @@ Only tested:
 
 - Finding every file, even while the folders change, and stopping if a named folder vanishes or is replaced.
 - Counting the names, so that a level queue gets no finishing time even if the mailer acts during a listing.
+- Which kind of folder a file is in, where named folders nest, and that a message that moves straight to a sent or failed folder during a listing is found.
+- Which message a new file in those folders belongs to, which ones were never seen waiting or were put back, and the path that each is shown under. The states and counts are compared with a model mailer's own records.
+- `--find`, and its answers.
 - Removing retry marks, and choosing a match where several files or messages share an id.
 - Timing the listings, which the rates and the finishing time depend on, and the rates themselves.
 - The service order, against a model that compares every pair, and at the edge of each threshold.
 - The printed report, with its notes and its warning that a fall may be chance.
 
-One test renames messages under the built program as it runs, and checks with inotify that none is opened. That test needs Python 3.
+One test renames messages under the built program as it runs, and checks with inotify that none is opened. Another moves them to sent and failed folders, and checks that none is untraced. Those tests need Python 3.
