@@ -1,8 +1,8 @@
 # Notes
 
 ## Open questions
-- **Does mail that was sent before the survey, and is moved to a failed folder during it, count as failed during the survey?** We assume not, since it had reached those folders by the first listing. `--find` calls it failed. The alternative is to count it under "Never seen waiting".
-- **Is mail counted if it was never seen waiting, and is cleared out of a sent or failed folder before the last listing?** We assume not: it's untraced, and that line has no such number. `--find` shows where it last was.
+- **With `--older-than`, do the report's notes look at young mail too?** We assume so, since the ticket doesn't leave it out of them. Otherwise a spool whose fresh mail is seen leaving would be told that "every listing had the same messages".
+- **Does a message that comes of age keep its place in line?** We assume so: it's an arrival in the counts, but who is older is decided as without `--older-than`. Otherwise it could be said to overtake mail that reached the spool after it.
 
 ## Rules that must always hold
 1. The survey never opens, claims or changes a message.
@@ -13,6 +13,8 @@
 6. A message is only called passed over if it's still waiting, and younger ones have left before it.
 7. Every departure is exactly one of sent, failed and untraced. It's a delivery only if it's sent.
 8. A message is called sent only if the last listing found it in a sent folder, and in neither the spool nor a failed folder.
+9. With `--older-than TIME`, no message is counted as waiting before it's TIME old, unless its age is unknown.
+10. Without `--older-than`, no message is left out for its age.
 
 ## Other rules
 The owner has settled these as limits:
@@ -21,6 +23,8 @@ The owner has settled these as limits:
 - A hidden name is out of sight, so a rename to `.17.eml.sending` is a departure unless the message comes back.
 - A new date with an unrelated name is a new message. With `--names-per-folder`, a name in another folder is unrelated.
 - The operator's marks follow the extension. With `--retry-mark '#'`, `17#1.eml` matches `17#2.eml` and `17`, but not `17.eml`.
+- Mail that was sent before the survey, and is moved to a failed folder during it, isn't counted as failed during the survey. `--find` calls it failed.
+- Mail that was never seen waiting, and is cleared away before the last listing, is in no count. `--find` shows where it last was.
 
 The spool:
 - Only regular files are messages. Names that begin with a dot are left out, folders too, and no link inside the spool is followed.
@@ -45,7 +49,7 @@ Sent and failed mail:
 - A message is recognized there as a retry is, even by a name that's gone before it can be looked up. At the last listing it's the first that fits of waiting, failed, sent and untraced.
 - One that's moved straight there is never untraced. If it moves during a listing that has already seen it in the spool, it's still waiting in that listing.
 - One that returns to the spool has waited all along. One that's put there without having been seen waiting is an arrival.
-- "Never seen waiting" is mail that reached those folders after the first listing and was never listed in the spool. It stays out of the table, the rates, the service order and the overtaking.
+- "Never seen waiting" is mail that reached those folders after the first listing and was never listed in the spool, or that left the spool too young to be counted. It stays out of the table, the rates, the service order and the overtaking.
 - If the queue fell by no more than its failed departures, the headline says so and gives no finishing time, even if the queue is empty.
 - Rates are timed by the spool's part of each listing. Of the report's notes, only the one on fast-changing names looks at sent and failed folders.
 
@@ -53,3 +57,12 @@ Sent and failed mail:
 - It finds each message that was ever listed under a name containing TEXT, leaving out the name's folders and retry marks. TEXT is taken as it is, so one with a retry mark in it finds nothing. Case matters, and a digit at either end mustn't touch another digit.
 - An answer shows the file that decided the message's state, or the last listed if several did. An untraced message is shown under the file that last decided it.
 - Like the report, answers are printed after a survey that's cut short, if it finished two listings.
+
+`--older-than TIME`:
+- Mail in the spool that's younger than TIME is left out of the counts, the rates, the service order, the overtaking and `--find`. Exactly TIME is old enough, and so is an unknown age.
+- Age is judged as each listing begins on the spool, so a slow listing counts nothing early. It's the time since the message's date when it was first seen, or since the end of the listing that first had it, if that's longer. No retry makes a message younger, and once it's counted it stays so, even if the clock is set back.
+- A message that comes of age is an arrival at that listing, even one that missed it, if it comes back. Retries up to that listing aren't counted, nor is being overtaken before it.
+- One that's too young at the last listing that has it is no departure. If it's then sent or failed, it was never seen waiting, and `--find` shows it, as it does one that was cleared out of those folders. If it just vanished, it's not found.
+- A young message that's still in the spool is neither sent nor failed, even if those folders have a copy.
+- The names that have to bear out a fall are those of the mail that's counted, and any that were gone before they could be looked up.
+- The report begins with `Only mail at least 15m 0s old is counted.`, with TIME shown like its other times. `--find` prints no such line.
