@@ -23,27 +23,30 @@ pub fn intervals(seen: History) -> List<Interval> {
   List.filled_by(seen.listings - 1, start => interval_after(seen.messages, start))
 }
 
-// Only a message that's never seen again has departed. One that's retried is in both listings.
+// Only a message that's never seen again has departed. One that's retried is in both listings. One
+// that's too young is in no count, and arrives when it comes of age.
 spec fn describes(one: Interval, messages: [Message], start: Int) -> Bool {
-  one.departed == messages.count(message => message.last == start)
-    and one.arrived == messages.count(message => message.first == start + 1)
-    and one.earlier == messages.count(message => message.first <= start <= message.last)
+  one.departed == messages.count(message => message.counted_from <= start and message.last == start)
+    and one.arrived
+      == messages.count(message => message.counted_from == start + 1 and start < message.last)
+    and one.earlier == messages.count(message => message.counted_from <= start <= message.last)
     and one.retried == messages.count(message => {
-      message.first <= start < message.last
+      message.counted_from <= start < message.last
         and any listing in message.retried_at { listing == start + 1 }
     })
 }
 
 fn interval_after(messages: [Message], start: Size) -> Interval {
-  proved require every message in messages { message.first <= message.last }
   proved require every message in messages { message.is_retried_while_waiting() }
   claim describes(result, messages, start)
 
   Interval {
     earlier: messages.count(message => message.is_waiting(start)),
-    arrived: messages.count(message => message.first == start + 1),
-    departed: messages.count(message => message.last == start),
-    retried: messages.count(message => message.retried_at.has(Size(start + 1))),
+    arrived: messages.count(message => message.is_counted() and message.counted_from == start + 1),
+    departed: messages.count(message => message.is_counted() and message.last == start),
+    retried: messages.count(
+      message => message.is_waiting(start) and message.retried_at.has(Size(start + 1))
+    ),
     later: messages.count(message => message.is_waiting(start + 1)),
   }
 }

@@ -1,5 +1,5 @@
 import ./listing { File }
-import ./samples { file, history_of }
+import ./samples { dated, file, history_of, late_history_of }
 
 type Slot = Int where 0 <= it < 4
 type Step = arrive | deliver(Slot) | rename(Slot) | rename_like(Slot, Slot) | rewrite(Slot) | list
@@ -71,4 +71,39 @@ test "a message that one listing missed is counted as waiting in it" {
     Interval { earlier: 1, arrived: 0, departed: 0, retried: 0, later: 1 },
     Interval { earlier: 1, arrived: 0, departed: 0, retried: 1, later: 1 },
   ]
+}
+
+type Turn = Int where 0 <= it < 5
+type Age = Int where -40 <= it <= 70
+
+// A message that's `age` seconds old at the first listing, and is rewritten before some others.
+data Stay { first: Turn, last: Turn, age: Age, is_rewritten: [Bool; 5] } where first <= last
+
+// The ticket's rule, for a minute, and listings that are ten seconds apart.
+fn Stay.is_late(self, listing: Int) -> Bool {
+  @first <= listing <= @last and @age + 10 * listing >= 60
+}
+
+test "only late mail is counted, from the listing at which it comes of age" (stays: List<Stay>) {
+  var listings = List.filled(5, List<File>())
+  for n, stay in stays {
+    var held = dated("m{n}", n, 1s * stay.age)
+    for at in stay.first..=stay.last {
+      if at > stay.first and stay.is_rewritten[at] {
+        held = dated("m{n}.retry{at}", n, 0s - 10s * at)
+      }
+
+      listings[at].push(held)
+    }
+  }
+
+  for at, one in intervals(late_history_of(listings, 1m)) {
+    expect [one.earlier, one.arrived, one.departed, one.retried, one.later] == [
+      stays.count(stay => stay.is_late(at)),
+      stays.count(stay => not stay.is_late(at) and stay.is_late(at + 1)),
+      stays.count(stay => stay.is_late(at) and not stay.is_late(at + 1)),
+      stays.count(stay => stay.is_late(at) and stay.is_late(at + 1) and stay.is_rewritten[at + 1]),
+      stays.count(stay => stay.is_late(at + 1)),
+    ]
+  }
 }

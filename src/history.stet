@@ -1,25 +1,29 @@
 // Follows each message from one listing to the next. Listings are numbered from 0.
-part tracing
+part aging, tracing
 
-import ./listing { File, Fingerprint, Glimpses }
+import ./listing { File, Fingerprint, Glimpses, Timing }
 import ./matching { Owners, has_namesake, is_listed, is_named_like, is_owned_below, keeps }
 
 // How far a file server's clock may run ahead of ours before a file counts as dated in the future.
 const clock_tolerance = 1m
 
-// A message counts as waiting in every listing from `first` to `last`, even one that missed it. So
+// A message is in the spool at every listing from `first` to `last`, even one that missed it. So
 // when a missing message comes back, its departure is undone.
 pub data Message {
   file: File,                  // As it was last seen.
   other_ids: List<Text> = [],  // Those of any other names that it had when it was last listed.
   first: Size,
   last: Size,
+  counted_from: Size,  // The first listing that hasn't found it too young, which may be the next.
   first_name: Text,
   written: Moment?,  // As it was first seen, since a retry may touch the file.
   retried_at: List<Size> = [],
 }
 
-pub fn Message.is_waiting(self, listing: Int) -> Bool { @first <= listing <= @last }
+pub fn Message.is_waiting(self, listing: Int) -> Bool { @counted_from <= listing <= @last }
+
+// Whether any listing counts it as waiting.
+pub fn Message.is_counted(self) -> Bool { @counted_from <= @last }
 
 pub spec fn Message.has_id(self, id: Str) -> Bool {
   @file.id == id or any other in @other_ids { other == id }
@@ -159,7 +163,7 @@ spec fn is_followed_or_left(before: Message, after: Message, found: [File], now:
 fn arrival(file: File, now: Size, ended: Moment) -> Message {
   modified = file.fingerprint.modified.moment()
   written = if modified <= ended + clock_tolerance { modified } else { none }
-  Message { file, first: now, last: now, first_name: file.name, written }
+  Message { file, first: now, last: now, counted_from: now, first_name: file.name, written }
 }
 
 // Marks each listed file's message as waiting. If it has several, the latest sighting stands.

@@ -32,3 +32,10 @@ pub data Headcount {
   fewest: Size = 0,  // Those that the last sweep found, and that an earlier one had looked up.
   most: Size = 0,    // The most that any one sweep found.
 }
+
+// When the spool's part of a listing was taken, which can take seconds.
+pub data Timing {
+  date: Moment,  // As it began.
+  began: MonotonicTime,
+  ended: MonotonicTime,
+}
