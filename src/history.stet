@@ -25,6 +25,11 @@ pub fn Message.is_waiting(self, listing: Int) -> Bool { @counted_from <= listing
 // Whether any listing counts it as waiting.
 pub fn Message.is_counted(self) -> Bool { @counted_from <= @last }
 
+// The listings that found it retried since it came of age.
+pub fn Message.counted_retries(self) -> List<Size> {
+  @retried_at.filter(listing => listing > @counted_from)
+}
+
 pub spec fn Message.has_id(self, id: Str) -> Bool {
   @file.id == id or any other in @other_ids { other == id }
 }

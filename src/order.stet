@@ -32,7 +32,7 @@ pub data Finding {
 }
 
 // A message that waited untouched in the listings from `first` to `last`.
-data Wait { first: Int, last: Int, is_taken: Bool, written: Moment, name: Str }
+data Wait { first: Int, last: Int, is_taken: Bool, seniority: (Int, Moment), name: Str }
 
 // A pile of old, stuck messages would make any mailer look as if it served the newest first. So
 // messages that were never taken only count if the others don't settle it.
@@ -57,10 +57,17 @@ pub fn infer(seen: History) -> Finding {
 fn waits_in(seen: History) -> List<Wait> {
   var waits = List<Wait>()
   for message in seen.messages {
+    if not message.is_counted() { continue }
     written = message.written else continue
-    last = message.retried_at.first().map(listing => listing - 1) else message.last
+    last = message.counted_retries().first().map(listing => listing - 1) else message.last
     is_taken = last < seen.listings - 1
-    waits.push(Wait { first: message.first, last, is_taken, written, name: message.first_name })
+    waits.push(Wait {
+      first: message.counted_from,
+      last,
+      is_taken,
+      seniority: (message.first, written),
+      name: message.first_name,
+    })
   }
 
   waits
@@ -90,8 +97,7 @@ fn Evidence.is_beyond_chance(self, share: F64) -> Bool {
 }
 
 fn weigh(waits: [Wait], listings: Int) -> List<Evidence> {
-  oldest =
-    count_pairs(:oldest, waits, listings, (a, b) => (a.first, a.written) < (b.first, b.written))
+  oldest = count_pairs(:oldest, waits, listings, (a, b) => a.seniority < b.seniority)
   [
     oldest,
     Evidence { ..oldest, order: :newest, agreeing: oldest.opposing, opposing: oldest.agreeing },

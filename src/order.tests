@@ -1,6 +1,6 @@
 import random
 import ./listing { File }
-import ./samples { file, history_of }
+import ./samples { dated, file, history_of, late_history_of }
 
 // Returns messages from the oldest to the newest, with names that say nothing of their ages.
 fn backlog(count: Size) -> List<File> {
@@ -124,7 +124,7 @@ test "counting pairs in one pass agrees with trying each" (stays: List<(Small, S
     first: min(a, b),
     last: max(a, b),
     is_taken: max(a, b) < 3,
-    written: Moment.from_seconds(second),
+    seniority: (0, Moment.from_seconds(second)),
     name: "",
   })
 
@@ -132,12 +132,12 @@ test "counting pairs in one pass agrees with trying each" (stays: List<(Small, S
   for taken in waits {
     for left in waits {
       if not (left.first <= taken.last < left.last) { continue }
-      if taken.written < left.written { agreeing += 1 }
-      if taken.written > left.written { opposing += 1 }
+      if taken.seniority < left.seniority { agreeing += 1 }
+      if taken.seniority > left.seniority { opposing += 1 }
     }
   }
 
-  counted = count_pairs(:oldest, waits, 4, (a, b) => a.written < b.written)
+  counted = count_pairs(:oldest, waits, 4, (a, b) => a.seniority < b.seniority)
   expect (counted.agreeing, counted.opposing) == (agreeing, opposing)
 }
 
@@ -185,4 +185,27 @@ test "the evidence agrees with comparing every pair in the listings" (stays: Lis
   expect finding.evidence.map(one => (one.order, one.agreeing, one.opposing))
     == [(:oldest, older, younger), (:newest, younger, older), (:alphabetical, before, after)]
   expect finding.evidence.all(one => (one.variance * 12.0).round() == F64(twelve_variances))
+}
+
+// The pairs that fit oldest first and those that don't, among mail that's a minute old.
+fn late_pairs(listings: [List<File>]) -> (Int, Int) {
+  oldest = infer(late_history_of(listings, 1m)).evidence[0]
+  (oldest.agreeing, oldest.opposing)
+}
+
+test "a message is no evidence until it comes of age" {
+  (early, late, young) = (dated("a", 1, 2h), dated("b", 2, 1h), dated("c", 3, 50s))
+  expect late_pairs([[early, late, young], [early, late]]) == (0, 0)
+  expect late_pairs([[early, late, young], [late, young], [young]]) == (2, 0)
+}
+
+test "a message that was only retried while it was young is still in line" {
+  (late, young, retry) = (dated("a", 1, 1h), dated("b", 2, 50s), dated("b.retry1", 2, 50s))
+  expect late_pairs([[late, young], [late, retry], [retry]]) == (1, 0)
+  expect late_pairs([[late, young], [late, young], [late, retry]]) == (0, 1)
+}
+
+test "a message that comes of age is still ahead of one that came after it" {
+  (young, moved_in) = (dated("a", 1, 40s), dated("b", 2, 1h))
+  expect late_pairs([[young], [young, moved_in], [young, moved_in], [moved_in]]) == (1, 0)
 }

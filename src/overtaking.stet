@@ -16,9 +16,12 @@ spec fn is_younger(one: Message, than: Message) -> Bool {
     or (one.first == than.first and one.written is some(a) and than.written is some(b) and a > b)
 }
 
-// How many younger messages departed after this listing.
+// How many younger messages departed after this listing, if both were old enough to count by then.
 spec fn overtakers_after(listing: Int, message: Message, messages: [Message]) -> Int {
-  messages.count(other => other.last == listing and is_younger(other, message))
+  if listing < message.counted_from { return 0 }
+  messages.count(other => {
+    other.last == listing and other.counted_from <= listing and is_younger(other, message)
+  })
 }
 
 // The same, for each interval.
@@ -38,7 +41,11 @@ spec fn is_true_of(one: PassedOver, seen: History) -> Bool {
 }
 
 spec fn has_seen_one_leave(message: Message, messages: [Message]) -> Bool {
-  any other in messages { message.first <= other.first <= other.last < message.last }
+  any other in messages {
+    message.first <= other.first <= other.last < message.last
+      and message.is_waiting(other.last)
+      and other.is_waiting(other.last)
+  }
 }
 
 proof fn an_overtaker_has_left(message: Message, seen: History) {
@@ -78,7 +85,10 @@ pub fn passed_over(seen: History) -> List<PassedOver> {
 
     if message.last != seen.listings - 1 { continue }
     own = at_youngest(message)
-    younger = departures.map(left => count_above(left, own))
+    younger = List.filled_by(departures.size, listing => {
+      if message.is_waiting(listing) { count_above(departures[listing], own) } else { 0 }
+    })
+
     prove every listing, count in younger {
       count == overtakers_after(listing, message, seen.messages)
     }
@@ -101,18 +111,20 @@ pub fn passed_over(seen: History) -> List<PassedOver> {
 fn departures_after(seen: History, listing: Int) -> List<Seniority> {
   claim result.is_sorted()
   claim every message in seen.messages {
-    result.count(other => other > at_youngest(message))
-      == overtakers_after(listing, message, seen.messages)
+    listing < message.counted_from
+      or result.count(other => other > at_youngest(message))
+        == overtakers_after(listing, message, seen.messages)
   }
 
   var departed = List<Seniority>()
   for at, message in seen.messages {
     invariant every waiting in seen.messages {
-      departed.count(other => other > at_youngest(waiting))
-        == overtakers_after(listing, waiting, seen.messages[..at])
+      listing < waiting.counted_from
+        or departed.count(other => other > at_youngest(waiting))
+          == overtakers_after(listing, waiting, seen.messages[..at])
     }
 
-    if message.last == listing { departed.push(at_oldest(message)) }
+    if message.last == listing and message.is_counted() { departed.push(at_oldest(message)) }
   }
 
   departed.sort()

@@ -1,9 +1,10 @@
 import ./listing { File }
-import ./samples { file, history_of }
+import ./samples { dated, file, history_of, late_history_of }
 
-fn summary(listings: [List<File>]) -> List<Text> {
-  passed_over(history_of(listings))
-    .map(one => "{one.message.file.name}: {one.overtakers} in {one.intervals}")
+fn summary(listings: [List<File>]) -> List<Text> { summary_of(history_of(listings)) }
+
+fn summary_of(seen: History) -> List<Text> {
+  passed_over(seen).map(one => "{one.message.file.name}: {one.overtakers} in {one.intervals}")
 }
 
 fn files(numbers: [Int]) -> List<File> { numbers.map(n => file("m{n}", n, n)) }
@@ -51,4 +52,25 @@ test "it agrees with comparing every pair" (stays: List<Stay>) {
   }
 
   expect summary(listings).sorted() == expected.sorted()
+}
+
+test "young mail overtakes nobody" {
+  (stuck, a, b) = (dated("stuck", 1, 1h), dated("a", 2, 30s), dated("b", 3, 20s))
+  listings: List<List<File>> = [[stuck, a, b], [stuck, b], [stuck]]
+  expect summary_of(late_history_of(listings, 30s)) == ["stuck: 2 in 2"]
+  expect summary_of(late_history_of(listings, 31s)).is_empty()
+}
+
+test "a message is only overtaken once it has come of age" {
+  stuck = dated("stuck", 0, 0s)
+  listings = List.filled_by(6, at => [stuck] + if 0 < at < 5 { files([at]) } else { files([]) })
+  expect summary_of(late_history_of(listings, 10s)) == ["stuck: 4 in 4"]
+  expect summary_of(late_history_of(listings, 30s)) == ["stuck: 2 in 2"]
+  expect summary_of(late_history_of(listings, 1m)).is_empty()
+}
+
+test "a message that comes of age doesn't overtake one that came after it" {
+  (a, b, moved_in) = (dated("a", 1, 40s), dated("b", 2, 40s), dated("c", 3, 1h))
+  all: List<File> = [a, b, moved_in]
+  expect summary_of(late_history_of([[a, b], all, all, [b, moved_in], [moved_in]], 1m)).is_empty()
 }
