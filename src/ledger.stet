@@ -222,20 +222,29 @@ pub fn Ledger.state(self, seen: History, mail: Mail) -> State {
 
 // The file that decided the message's state, in the last listing that had it.
 pub fn Ledger.path(self, seen: History, mail: Mail) -> Text {
-  trace = @traces.get(mail)
-  if mail is :queued(index)
-      and not (trace is some(last) and last.listing > seen.messages[index].last) {
+  if mail is :queued(index) and @was_last_in_spool(seen, index) {
     return seen.messages[index].file.path()
   }
 
-  trace?.path else panic("a message that was never in the spool was found finished")
+  @traces.get(mail)?.path else panic("a message that was never in the spool was found finished")
+}
+
+fn Ledger.was_last_in_spool(self, seen: History, index: Size) -> Bool {
+  not (@traces.get(:queued(index)) is some(trace) and trace.listing > seen.messages[index].last)
+}
+
+// Whether a message was last seen in the spool, and too young. Finished mail is never left out.
+pub fn Ledger.is_left_out(self, seen: History, mail: Mail) -> Bool {
+  mail is :queued(index)
+    and not seen.messages[index].is_counted()
+    and @was_last_in_spool(seen, index)
 }
 
 pub data Tally { sent: Size, failed: Size, untraced: Size }
 
 pub data Outcomes {
   departed: Tally,
-  // Those that finished after the first listing, and were never listed in the spool.
+  // Those that finished after the first listing, and were never counted as waiting.
   unseen: Tally,
   failed_paths: List<Text>,
 }
@@ -243,14 +252,17 @@ pub data Outcomes {
 pub fn Ledger.outcomes(self, seen: History) -> Outcomes {
   // Every departure is exactly one of sent, failed and untraced.
   claim result.departed.sent + result.departed.failed + result.departed.untraced
-    == seen.messages.count(message => message.last < seen.listings - 1)
+    == seen.messages.count(message => message.counted_from <= message.last < seen.listings - 1)
 
   claim result.departed.sent == @count_queued(seen, :sent)
   claim result.departed.failed == @count_queued(seen, :failed)
   claim result.failed_paths.size == result.departed.failed + result.unseen.failed
 
-  queued = List.filled_by(seen.messages.size, index => Mail.queued(index))
-  var unseen = List<Mail>()
+  var queued = List<Mail>(), unseen = List<Mail>()
+  for index, message in seen.messages {
+    if message.is_counted() { queued.push(:queued(index)) } else { unseen.push(:queued(index)) }
+  }
+
   for index, message in @others.messages {
     if message.first > 0 and not @requeued.has(index) { unseen.push(:other(index)) }
   }
@@ -264,7 +276,9 @@ pub fn Ledger.outcomes(self, seen: History) -> Outcomes {
 }
 
 spec fn Ledger.count_queued(self, seen: History, state: State) -> Int {
-  range_list(0, seen.messages.size).count(index => @state(seen, :queued(index)) == state)
+  range_list(0, seen.messages.size).count(index => {
+    seen.messages[index].is_counted() and @state(seen, :queued(index)) == state
+  })
 }
 
 fn Ledger.tally(self, seen: History, mail: [Mail]) -> Tally {

@@ -1,14 +1,15 @@
 import ./flow
 import ./listing { Glimpse }
-import ./samples { failed, file, sent, today }
+import ./samples { dated, failed, file, sent, timings_of, today }
 
 data Books { seen: History = History(), ledger: Ledger = Ledger() }
 
-fn books_of(listings: [List<File>]) -> Books {
+fn books_of(listings: [List<File>], older_than: Duration? = none) -> Books {
   var books = Books {}
-  for files in listings {
+  for at, files in listings {
     waiting = files.filter(one => one.role == :spool)
     books.seen.record(waiting, today)
+    if older_than is some(min_age) { books.seen.leave_out_young(min_age, timings_of(at + 1)) }
     books.ledger.record(
       edit books.seen,
       waiting,
@@ -219,9 +220,24 @@ fn count_states(states: [State]) -> Tally {
   }
 }
 
-test "the outcomes agree with the mailer's own records" (first: Role, steps: List<Step>) {
-  listings = play([Step.write(:spool), Step.write(first)] + steps)
-  Books { seen, ledger } = books_of(listings.map(listing => listing.map(one => one.file)))
+// Whether a message was old enough at any listing that had it in the spool. Its date is that of the
+// file that it was first shown under there, and the listings are ten seconds apart.
+fn was_late(listings: [List<Held>], number: Int, min_age: Duration) -> Bool {
+  var written: Moment? = none
+  for at, listing in listings {
+    shown =
+      listing.last_where(one => one.number == number and one.file.role == :spool) else continue
+    date = written else shown.file.fingerprint.modified.moment()
+    if today + 10s * at - date >= min_age { return true }
+    written = date
+  }
+
+  false
+}
+
+fn check_outcomes(listings: [List<Held>], older_than: Duration?) {
+  Books { seen, ledger } =
+    books_of(listings.map(listing => listing.map(one => one.file)), older_than)
   var known = Map<Int, Mail>(), queued = List<State>(), quick = List<State>()
   for at, listing in listings {
     for one in listing {
@@ -237,7 +253,8 @@ test "the outcomes agree with the mailer's own records" (first: Role, steps: Lis
       known[one.number] = mail
       if listings.find_where(each => holds(each, one.number, :spool)) is some(arrived) {
         expect mail is :queued(index) and seen.messages[index].first == arrived
-        queued.push(state)
+        is_young = older_than is some(min_age) and not was_late(listings, one.number, min_age)
+        if is_young { quick.push(state) } else { queued.push(state) }
       } else if at > 0 {
         quick.push(state)
       }
@@ -248,4 +265,34 @@ test "the outcomes agree with the mailer's own records" (first: Role, steps: Lis
   expect (outcomes.departed, outcomes.unseen) == (count_states(queued), count_states(quick))
   expect outcomes.failed_paths.size == outcomes.departed.failed + outcomes.unseen.failed
   expect flow.intervals(seen).sum(one => one.departed) == queued.count(state => state != :waiting)
+}
+
+test "the outcomes agree with the mailer's own records" (first: Role, steps: List<Step>) {
+  check_outcomes(play([Step.write(:spool), Step.write(first)] + steps), none)
+}
+
+// The mailer's clock starts at 0, and the first listing counts what it had written by this second.
+type Cutoff = Int where -25 <= it <= 10
+
+test "they agree for late mail too" (first: Role, steps: List<Step>, cutoff: Cutoff) {
+  listings = play([Step.write(:spool), Step.write(first)] + steps)
+  check_outcomes(listings, today - Moment.from_seconds(cutoff))
+}
+
+test "young mail is left out unless it was last seen finished" {
+  young = dated("a", 1, 0s)
+  (done, bounced) = (placed(young, :sent), placed(young, :failed))
+  (later, is_left_out): (List<List<File>>, Bool) = each(
+    ([[young]], true),
+    ([[]], true),
+    ([[young, done]], true),
+    ([[bounced], [young]], true),
+    ([[done]], false),
+    ([[bounced]], false),
+    ([[done], []], false),
+  )
+
+  first: List<List<File>> = [[young]]
+  Books { seen, ledger } = books_of(first + later, 1m)
+  expect ledger.is_left_out(seen, :queued(0)) == is_left_out
 }
