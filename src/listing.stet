@@ -33,6 +33,24 @@ pub data Headcount {
   most: Size = 0,    // The most that any one sweep found.
 }
 
+// The names that one sweep read. A file's is given by its position among the listing's files.
+pub data Sweep {
+  steady: List<Size> = [],  // Those that an earlier sweep had looked up.
+  fresh: List<Size> = [],
+  gone: Size = 0,  // How many were gone before they could be looked up.
+}
+
+// Leaves out the files that aren't counted. A name that was gone may have been any message's.
+pub fn headcount(sweeps: [Sweep], is_counted: fn(Size) -> Bool) -> Headcount {
+  var count = Headcount {}
+  for sweep in sweeps {
+    count.fewest = sweep.steady.count(is_counted)
+    count.most = max(count.most, count.fewest + sweep.fresh.count(is_counted) + sweep.gone)
+  }
+
+  count
+}
+
 // When the spool's part of a listing was taken, which can take seconds.
 pub data Timing {
   date: Moment,  // As it began.

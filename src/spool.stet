@@ -2,7 +2,7 @@
 import glob { GitPattern }
 import io
 import system { FileTime, Stat }
-import ./listing { File, Fingerprint, Glimpse, Glimpses, Headcount, Role }
+import ./listing { File, Fingerprint, Glimpse, Glimpses, Role, Sweep }
 import ./naming { Naming }
 
 // Reading a folder isn't atomic, so a sweep can miss a message that's being renamed. A listing
@@ -58,7 +58,7 @@ pub data Snapshot {
   found: List<File> = [],
   first_sweep_size: Size = 0,  // How many of those the first sweep found.
   glimpses: Glimpses = Map(),
-  headcount: Headcount = Headcount {},
+  sweeps: List<Sweep> = [],
   is_outrun: Bool = false,  // Whether even the last sweep met a name that was already gone.
   folder_times: Map<Text, FileTime> = Map(),  // When each folder's names last changed.
 }
@@ -67,13 +67,12 @@ pub data Snapshot {
 // time to slip between reading a name and looking it up.
 data Progress {
   snapshot: Snapshot = Snapshot {},
-  done_names: Map<Text, Map<Text, Bool>> = Map(),  // Whether each one is a message's.
-  tallies: Map<(Int, Int), Tally> = Map(),         // This sweep's, by device and inode.
+  // Each one's position in `found`, if it's there.
+  done_names: Map<Text, Map<Text, Size?>> = Map(),
+  // Each folder's part of this sweep, by device and inode.
+  tallies: Map<(Int, Int), Sweep> = Map(),
   has_news: Bool = false,
 }
-
-// The names in one folder that may be messages, by whether an earlier sweep had looked them up.
-data Tally { steady: Size = 0, fresh: Size = 0 }
 
 // Fails if any folder can't be read, since its messages would look as if they had departed.
 pub fn Spool.list(self) -> Listing {
@@ -107,7 +106,7 @@ fn Spool.settle(self, roots: [Root], take progress: Progress) -> Snapshot {
     progress.snapshot.is_outrun = false
     progress.tallies.clear()
     for root in roots { @sweep(root, edit progress) }
-    progress.update_headcount()
+    progress.add_sweep()
     if sweep == 0 {
       progress.snapshot.first_sweep_size = progress.snapshot.found.size
     }
@@ -118,11 +117,15 @@ fn Spool.settle(self, roots: [Root], take progress: Progress) -> Snapshot {
   progress.snapshot
 }
 
-fn Progress.update_headcount(edit self) {
-  tallies = @tallies.values()
-  edit headcount = @snapshot.headcount
-  headcount.fewest = tallies.sum(tally => tally.steady)
-  headcount.most = max(headcount.most, headcount.fewest + tallies.sum(tally => tally.fresh))
+fn Progress.add_sweep(edit self) {
+  var whole = Sweep {}
+  for _, tally in @tallies {
+    whole.steady.extend(tally.steady)
+    whole.fresh.extend(tally.fresh)
+    whole.gone += tally.gone
+  }
+
+  @snapshot.sweeps.push(whole)
 }
 
 fn Spool.sweep(self, root: Root, edit progress: Progress) {
@@ -160,18 +163,18 @@ fn Spool.read_folder(
 ) -> List<Text> {
   var subfolders = List<Text>()
   place = folder.name.trim_suffix("/")
-  var done = progress.done_names.swap_remove(place) else Map(), tally = Tally {}
+  var done = progress.done_names.swap_remove(place) else Map(), tally = Sweep {}
   for name in folder.list_names() {
     if name.starts_with(".") { continue }
-    if done.get(name) is some(is_message) {
-      if is_message { tally.steady += 1 }
+    if done.get(name) is some(entry) {
+      if entry is some(position) { tally.steady.push(position) }
       continue
     }
 
     path = "{prefix}{name}"
     stat = folder.stat(name) else {
       if not @ignores(path, is_folder: false) {
-        tally.fresh += 1
+        tally.gone += 1
         progress.snapshot.is_outrun = true
         progress.snapshot.glimpses[@naming.message_id(place, name)] = Glimpse {
           folder: place,
@@ -191,9 +194,10 @@ fn Spool.read_folder(
     }
 
     is_message = stat.kind is :file and not is_ignored
-    done[name] = is_message
+    position = progress.snapshot.found.size
+    done[name] = if is_message { position } else { none }
     if is_message {
-      tally.fresh += 1
+      tally.fresh.push(position)
       id = @naming.message_id(place, name)
       progress.snapshot.found.push(File {
         id,

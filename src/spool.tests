@@ -1,6 +1,7 @@
 import file_details
 import system { FakeDisk }
 import tasks
+import ./listing { Headcount, headcount }
 import ./samples { history_of }
 
 with Fs, Disk, FileInfo, FileControl = FakeDisk.new()
@@ -148,7 +149,7 @@ test "a headcount has each name of a message once, even if its folder is named t
   file_details.make_pipe("spool/wakeup", 0o600)
   lock = GitPattern.parse("*.lock") else panic("the pattern is valid")
   spool = Spool(["spool", "spool/new", "./spool"], [lock], Naming {})
-  expect spool.list().spool.headcount == Headcount { fewest: 4, most: 4 }
+  expect headcount(spool.list().spool.sweeps, _ => true) == Headcount { fewest: 4, most: 4 }
 }
 
 // Each file's role and path, in the spool's part of a listing and in the finished part.
@@ -167,7 +168,7 @@ test "where named folders nest, the innermost decides, however it's spelled" {
   (waiting, finished) = roles_in(spool)
   expect waiting == ["spool spool/a", "spool spool/done/bad/again/e"]
   expect finished == ["failed bad/d", "sent ./spool/done/old/c", "sent spool/done/b"]
-  expect spool.list().spool.headcount == Headcount { fewest: 2, most: 2 }
+  expect headcount(spool.list().spool.sweeps, _ => true) == Headcount { fewest: 2, most: 2 }
 }
 
 test "a named folder is read even if it's hidden or ignored, but not what's so within it" {

@@ -3,7 +3,7 @@ import system { FileTime }
 import tasks
 import ./history { History }
 import ./ledger { Ledger }
-import ./listing { Headcount }
+import ./listing { Headcount, headcount }
 import ./search { Search }
 import ./spool { Listing, Snapshot, Spool }
 
@@ -57,7 +57,7 @@ pub fn Survey.run(edit self, folders: Spool, listings: Int, pause: Duration) {
 
     // A large spool takes seconds to list, so rates use measured times and not the pause.
     @times.push(time)
-    @headcounts.push(snapshot.headcount)
+    @headcounts.push(headcount(snapshot.sweeps, _ => true))
     @ended = Clock.now()
     if index > 0 and snapshot.folder_times != folder_times { @have_folders_changed = true }
     folder_times = snapshot.folder_times
