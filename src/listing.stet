@@ -57,3 +57,5 @@ pub data Timing {
   began: MonotonicTime,
   ended: MonotonicTime,
 }
+
+pub fn Timing.middle(self) -> MonotonicTime { @began + (@ended - @began) / 2 }

@@ -19,7 +19,7 @@ claim never uses files except [
 
 type Folders = List<cli.File> where it.size > 0
 type Listings = Int where it >= 2, "must be at least 2"
-type Pause = Duration where it >= 1ms, "must be at least 1ms"
+type Span = Duration where it >= 1ms, "must be at least 1ms"
 type Top = Int where it >= 1, "must be at least 1"
 type Fragment = Text where not it.is_empty(), "can't be empty"
 type Pattern = Text where GitPattern.parse(it) is not none, "isn't a valid pattern"
@@ -30,8 +30,9 @@ data Options {
   sent: List<cli.File>,  // where the mailer keeps sent mail, inside the spool or outside it
   failed: List<cli.File>,  // where it keeps mail that it has given up on
   sought: List<Fragment>,  // in place of the report, say what became of mail with this in its name
+  older_than: Span?,  // leave out mail in the spool that's younger than this
   listings: Listings = 7,  // how many listings to take
-  pause: Pause = 5s,  // how long to wait between listings
+  pause: Span = 5s,  // how long to wait between listings
   top: Top = 10,  // how many passed-over messages to name, and how many failed ones
   ignored: List<Pattern>,  // leave out what matches, as in .gitignore: tmp/ or '*.lock'
   retry_marks: List<Fragment>,  // in a name, this text and all after it may change on a retry
@@ -43,6 +44,7 @@ Options is cli.Cli {
   sent as "--sent FOLDER"
   failed as "--failed FOLDER"
   sought as "--find TEXT"
+  older_than as "--older-than TIME"
   listings as "-n --listings N"
   pause as "-i --interval TIME"
   ignored as "-x --ignore PATTERN"
@@ -77,7 +79,7 @@ fn run(options: Options) -> u8 {
     Log.line("Taking {options.listings} listings, {options.pause} apart. Ctrl-C reports early.")
   }
 
-  var taken = Survey(options.sought)
+  var taken = Survey(options.sought, options.older_than)
   taken.run(folders, options.listings, options.pause) catch e {
     if e.reason is not :canceled { Log.line("spool-survey: {e}") }
   }

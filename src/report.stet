@@ -18,7 +18,8 @@ pub fn render(taken: Survey, top: Int) -> Text {
   elapsed = taken.elapsed_at(intervals.size)
   outcomes = taken.ledger.outcomes(taken.seen)
   var sections: List<Text> = [
-    outlook(intervals, taken.headcounts, elapsed, outcomes.departed.failed)
+    age_limit(taken)
+      + outlook(intervals, taken.headcounts, elapsed, outcomes.departed.failed)
       + failure_count(outcomes),
     counts_table(taken, intervals),
     rates(intervals, elapsed),
@@ -27,7 +28,12 @@ pub fn render(taken: Survey, top: Int) -> Text {
   if taken.has_finished_folders { sections.push(finished_mail(outcomes, top)) }
   sections.push(service_order(order.infer(taken.seen)))
   sections.push(passed_over(taken, top))
-  (sections + cautions(taken, intervals)).join("\n")
+  (sections + cautions(taken)).join("\n")
+}
+
+fn age_limit(taken: Survey) -> Text {
+  min_age = taken.older_than else return ""
+  "Only mail at least {time_span(min_age)} old is counted.\n"
 }
 
 fn outlook(
@@ -158,8 +164,8 @@ fn passed_over(taken: Survey, top: Int) -> Text {
     message = one.message
     rows.push([
       one.overtakers.with_commas(),
-      "{one.intervals} of {message.last - message.first}",
-      message.retried_at.size.with_commas(),
+      "{one.intervals} of {message.last - message.counted_from}",
+      message.counted_retries().size.with_commas(),
       age_of(message, taken).map(time_span) else "unknown",
       printf.replace_control_chars(message.file.path()),
     ])
@@ -184,11 +190,12 @@ pub fn answers(taken: Survey) -> Text {
   overtaken = Set.of(overtaking.passed_over(taken.seen).map(one => one.message.file.fingerprint))
   var text = ""
   for search in taken.searches {
-    if search.hits.is_empty() {
+    owners = search.hits.map(hit => taken.ledger.owner_of(taken.seen, hit))
+    found = Set.of(owners.filter(mail => not taken.ledger.is_left_out(taken.seen, mail)))
+    if found.is_empty() {
       text.add("{printf.replace_control_chars(search.text)}: not found\n")
     }
 
-    found = Set.of(search.hits.map(hit => taken.ledger.owner_of(taken.seen, hit)))
     paths = found.map(mail => (taken.ledger.path(taken.seen, mail), mail))
     for (path, mail) in paths.sorted_by(one => path_order(one.0)) {
       text.add("{printf.replace_control_chars(path)}: {answer(mail, taken, overtaken)}\n")
@@ -210,11 +217,11 @@ fn answer(mail: Mail, taken: Survey, overtaken: Set<Fingerprint>) -> Text {
   }
 
   remark = if overtaken.has(message.file.fingerprint) { ", passed over" } else { "" }
-  "waiting, {age}, retries seen: {message.retried_at.size.with_commas()}{remark}"
+  "waiting, {age}, retries seen: {message.counted_retries().size.with_commas()}{remark}"
 }
 
-// Points out signs that the numbers above may mislead.
-fn cautions(taken: Survey, intervals: [Interval]) -> List<Text> {
+// Points out signs that the numbers above may mislead. Young mail is as good a sign as any.
+fn cautions(taken: Survey) -> List<Text> {
   var notes = List<Text>()
   if taken.extra_files > 0 {
     notes.push("""
@@ -232,14 +239,15 @@ fn cautions(taken: Survey, intervals: [Interval]) -> List<Text> {
       """)
   }
 
-  if intervals.any(one => one.departed > 0) { return notes }
-  if intervals.any(one => one.retried > 0) {
+  messages = taken.seen.messages
+  if messages.any(one => one.last < taken.seen.listings - 1) { return notes }
+  if messages.any(one => not one.retried_at.is_empty()) {
     notes.push("""
       Note: messages were moved or changed, but none left.
       If delivered mail is kept in these folders, name its folder with --sent.
 
       """)
-  } else if taken.have_folders_changed and intervals.all(one => one.arrived == 0) {
+  } else if taken.have_folders_changed and messages.all(one => one.first == 0) {
     notes.push("""
       Note: the folders changed, though every listing had the same messages.
       Others may be passing them between listings, which a shorter --interval could show.

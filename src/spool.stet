@@ -2,7 +2,7 @@
 import glob { GitPattern }
 import io
 import system { FileTime, Stat }
-import ./listing { File, Fingerprint, Glimpse, Glimpses, Role, Sweep }
+import ./listing { File, Fingerprint, Glimpse, Glimpses, Role, Sweep, Timing }
 import ./naming { Naming }
 
 // Reading a folder isn't atomic, so a sweep can miss a message that's being renamed. A listing
@@ -48,11 +48,7 @@ fn Spool.add_root(edit self, path: Path, role: Role) {
 
 pub fn Spool.has_finished_folders(self) -> Bool { not @finished_roots.is_empty() }
 
-pub data Listing {
-  spool: Snapshot,
-  finished: Snapshot,
-  time: MonotonicTime,  // The middle of the spool's part, which can take seconds.
-}
+pub data Listing { spool: Snapshot, finished: Snapshot, timing: Timing }
 
 pub data Snapshot {
   found: List<File> = [],
@@ -83,10 +79,10 @@ pub fn Spool.list(self) -> Listing {
   // spool's part, which would then count too many.
   var finished = Progress {}
   for root in @finished_roots { @sweep(root, edit finished) }
-  began = Clock.monotonic()
+  (date, began) = (Clock.now(), Clock.monotonic())
   spool = @settle(@roots, Progress {})
-  time = began + (Clock.monotonic() - began) / 2
-  Listing { spool, finished: @settle(@finished_roots, finished), time }
+  timing = Timing { date, began, ended: Clock.monotonic() }
+  Listing { spool, finished: @settle(@finished_roots, finished), timing }
 }
 
 // Nothing failed to be read, but for subfolders and names that had vanished.

@@ -3,7 +3,7 @@ import system { FileTime }
 import tasks
 import ./history { History }
 import ./ledger { Ledger }
-import ./listing { Headcount, headcount }
+import ./listing { Headcount, Timing, headcount }
 import ./search { Search }
 import ./spool { Listing, Snapshot, Spool }
 
@@ -11,8 +11,9 @@ pub type Survey {
   pub readonly seen: History = History(),
   pub readonly ledger: Ledger = Ledger(),
   pub readonly searches: List<Search>,
+  pub readonly older_than: Duration?,  // Younger mail in the spool is followed, but not counted.
   pub readonly has_finished_folders: Bool = false,
-  pub readonly times: List<MonotonicTime> = [],  // When each listing was taken.
+  pub readonly timings: List<Timing> = [],
   pub readonly headcounts: List<Headcount> = [],
   pub readonly ended: Moment,
   pub readonly extra_files: Int = 0,  // The most files in a listing that shared another's message.
@@ -20,14 +21,16 @@ pub type Survey {
   pub readonly was_outrun: Bool = false,  // Whether names ever changed too fast to be looked up.
 }
 
-pub fn Survey.new(sought: [Text] = []) -> Survey {
-  Survey { searches: sought.map(text => Search(text)), ended: Clock.now() }
+pub fn Survey.new(sought: [Text] = [], older_than: Duration? = none) -> Survey {
+  Survey { searches: sought.map(text => Search(text)), older_than, ended: Clock.now() }
 }
 
 pub fn Survey.run(edit self, folders: Spool, listings: Int, pause: Duration) {
   // Only a whole listing is recorded, with all of its files, and only once.
-  claim before Survey.record_spool(_, snapshot) {
-    (last Spool.list(_) returned whole and identical(snapshot, whole.spool))
+  claim before Survey.record_spool(_, snapshot, timing) {
+    (last Spool.list(_) returned whole
+        and identical(snapshot, whole.spool)
+        and timing == whole.timing)
       and Spool.list never failed
       and Survey.record_spool.calls.size == Spool.list.calls.size - 1
   }
@@ -53,16 +56,13 @@ pub fn Survey.run(edit self, folders: Spool, listings: Int, pause: Duration) {
     invariant Ledger.record.calls.size == Spool.list.calls.size
 
     if index > 0 and tasks.sleep(pause) is not :woke { return }
-    Listing { spool: snapshot, finished, time } = folders.list()
-
-    // A large spool takes seconds to list, so rates use measured times and not the pause.
-    @times.push(time)
-    @headcounts.push(headcount(snapshot.sweeps, _ => true))
+    Listing { spool: snapshot, finished, timing } = folders.list()
     @ended = Clock.now()
     if index > 0 and snapshot.folder_times != folder_times { @have_folders_changed = true }
     folder_times = snapshot.folder_times
     if snapshot.is_outrun or finished.is_outrun { @was_outrun = true }
-    @record_spool(snapshot)
+    @record_spool(snapshot, timing)
+    @headcounts.push(@count_names(snapshot))
     @ledger.record(edit @seen, snapshot.found, finished.found, finished.glimpses, @ended)
     for edit search in @searches {
       search.look_through(snapshot.found)
@@ -75,7 +75,7 @@ pub fn Survey.run(edit self, folders: Spool, listings: Int, pause: Duration) {
   }
 }
 
-fn Survey.record_spool(edit self, snapshot: Snapshot) {
+fn Survey.record_spool(edit self, snapshot: Snapshot, timing: Timing) {
   claim before History.record(_, found, _) {
     identical(found, snapshot.found) and History.record.calls.size == 0
   }
@@ -85,7 +85,23 @@ fn Survey.record_spool(edit self, snapshot: Snapshot) {
 
   @seen.record(snapshot.found, @ended)
   @seen.add_glimpses(snapshot.glimpses)
+  @timings.push(timing)
+  if @older_than is some(min_age) { @seen.leave_out_young(min_age, @timings) }
 }
 
-// The time from the first listing to this one.
-pub fn Survey.elapsed_at(self, listing: Int) -> Duration { @times[listing] - @times[0] }
+// Young mail's names would hide a fall in the late mail, or bear out one that didn't happen.
+fn Survey.count_names(self, snapshot: Snapshot) -> Headcount {
+  if @older_than is none { return headcount(snapshot.sweeps, _ => true) }
+  is_counted = snapshot.found.map(file => {
+    index = @seen.owner(file.fingerprint) else panic("the listing has been recorded")
+    @seen.messages[index].is_counted()
+  })
+
+  headcount(snapshot.sweeps, position => is_counted[position])
+}
+
+// The time from the first listing to this one. A large spool takes seconds to list, so rates use
+// measured times and not the pause.
+pub fn Survey.elapsed_at(self, listing: Int) -> Duration {
+  @timings[listing].middle() - @timings[0].middle()
+}

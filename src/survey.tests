@@ -3,6 +3,7 @@
 import glob { GitPattern }
 import io
 import system { At, FakeDisk }
+import tasks
 import ./flow
 import ./ledger { State, Tally }
 import ./listing { Role }
@@ -142,6 +143,33 @@ type Listings = Int where 2 <= it <= 4
 
 test "a level queue never gets a finishing time" (turns: [Turn; 16], listings: Listings) {
   expect not has_finishing_time(survey_with(turns.map(turn => copy turn[..]), listings))
+}
+
+// Half of the messages are late, and are only ever renamed. The others are fresh, and come and go.
+fn spares_late_mail(action: Action) -> Action {
+  match action {
+    :rewrite(slot) | :replace(slot) | :replace_like(slot, _) if slot < backlog / 2 => :move(slot)
+    else => action
+  }
+}
+
+test "level late mail never gets a finishing time" (turns: [Turn; 16], listings: Listings) {
+  io.make_folders("spool")
+  for slot in 0..backlog {
+    if slot == backlog / 2 { expect tasks.sleep(1h) is :woke }
+    io.save("spool/m{slot}", "mail")
+  }
+
+  var taken = Survey(older_than: 15m)
+  with Fs = Mailer { turns: turns.map(turn => turn.map(spares_late_mail)) } {
+    taken.run(Spool(["spool"], [], Naming {}), listings, 10s)
+  }
+
+  expect not has_finishing_time(taken)
+  expect flow.intervals(taken.seen).all(one => one.later <= backlog / 2)
+  if turns.all(turn => turn.is_empty()) {
+    expect flow.intervals(taken.seen)[0].later == backlog / 2
+  }
 }
 
 test "a headcount is a range while names come and go, and exact when they rest" {
