@@ -45,6 +45,7 @@ pub type History {
   owners: Owners = Map(),
 }
   claim every message in @messages { message.first <= message.last < @listings }
+  claim every message in @messages { message.first <= message.counted_from <= @listings }
   claim every message in @messages { message.is_retried_while_waiting() }
   claim every _, owner in @owners { owner < @messages.size }
   claim every index, message in @messages { @owners.get(message.file.fingerprint) == index }
@@ -90,6 +91,7 @@ pub fn History.record(edit self, found: [File], ended: Moment) {
   claim every index in known..@messages.size {
     spec message = @messages[index]
     message.first == old @listings
+      and message.counted_from == message.first
       and found.has(message.file)
       and message.first_name == message.file.name
       and is_dated_by_file(message, ended)
@@ -150,8 +152,8 @@ spec fn is_followed_or_left(before: Message, after: Message, found: [File], now:
   if before.last == now {
     after == Message { ..before, other_ids: after.other_ids }
   } else if after.last == now {
-    (after.first, after.first_name, after.written)
-        == (before.first, before.first_name, before.written)
+    (after.first, after.counted_from, after.first_name, after.written)
+        == (before.first, before.counted_from, before.first_name, before.written)
       and found.has(after.file)
       and after.retried_at
         == if after.file == before.file and before.last == now - 1 {

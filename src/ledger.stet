@@ -235,6 +235,14 @@ fn Ledger.was_last_in_spool(self, seen: History, index: Size) -> Bool {
 
 // Whether a message was last seen in the spool, and too young. Finished mail is never left out.
 pub fn Ledger.is_left_out(self, seen: History, mail: Mail) -> Bool {
+  require seen.listings == @others.listings
+  claim if @state(seen, mail) is :sent | :failed { not result }
+
+  // A message that's in the spool is shown just when it's counted as waiting.
+  claim if mail is :queued(index) and @state(seen, mail) == :waiting {
+    result != seen.messages[index].is_waiting(seen.listings - 1)
+  }
+
   mail is :queued(index)
     and not seen.messages[index].is_counted()
     and @was_last_in_spool(seen, index)
@@ -254,12 +262,16 @@ pub fn Ledger.outcomes(self, seen: History) -> Outcomes {
   claim result.departed.sent + result.departed.failed + result.departed.untraced
     == seen.messages.count(message => message.counted_from <= message.last < seen.listings - 1)
 
-  claim result.departed.sent == @count_queued(seen, :sent)
-  claim result.departed.failed == @count_queued(seen, :failed)
+  claim result.departed.sent == @count_queued(seen, :sent, seen.messages.size)
+  claim result.departed.failed == @count_queued(seen, :failed, seen.messages.size)
   claim result.failed_paths.size == result.departed.failed + result.unseen.failed
 
   var queued = List<Mail>(), unseen = List<Mail>()
   for index, message in seen.messages {
+    invariant queued.count(mail => @state(seen, mail) == :sent) == @count_queued(seen, :sent, index)
+    invariant queued.count(mail => @state(seen, mail) == :failed)
+      == @count_queued(seen, :failed, index)
+
     if message.is_counted() { queued.push(:queued(index)) } else { unseen.push(:queued(index)) }
   }
 
@@ -275,8 +287,9 @@ pub fn Ledger.outcomes(self, seen: History) -> Outcomes {
   }
 }
 
-spec fn Ledger.count_queued(self, seen: History, state: State) -> Int {
-  range_list(0, seen.messages.size).count(index => {
+// How many of the first `size` messages were counted as waiting, and are now in this state.
+spec fn Ledger.count_queued(self, seen: History, state: State, size: Int) -> Int {
+  range_list(0, size).count(index => {
     seen.messages[index].is_counted() and @state(seen, :queued(index)) == state
   })
 }

@@ -20,6 +20,16 @@ pub type Survey {
   pub readonly have_folders_changed: Bool = false,
   pub readonly was_outrun: Bool = false,  // Whether names ever changed too fast to be looked up.
 }
+  claim @timings.size == @seen.listings
+
+  // No message is counted as waiting before it's old enough, and none is left out after that.
+  claim every message in @seen.messages {
+    if @older_than is some(min_age) {
+      message.is_counted_once_of_age(min_age, @timings)
+    } else {
+      message.counted_from == message.first
+    }
+  }
 
 pub fn Survey.new(sought: [Text] = [], older_than: Duration? = none) -> Survey {
   Survey { searches: sought.map(text => Search(text)), older_than, ended: Clock.now() }
