@@ -6,6 +6,7 @@ Is the spool draining? This Linux tool lists a mail spool several times, without
     tmp/main /var/spool/orders
     tmp/main -n 13 -i 1m --ignore '*.lock' --sent /var/mail/sent --failed /var/mail/failed /var/spool/orders
     tmp/main --sent /var/mail/sent --failed /var/mail/failed --find 17 /var/spool/orders
+    tmp/main --older-than 15m /var/spool/orders
 
 It needs permission to list and search the folders, and none on the messages. A report looks like this:
 
@@ -43,6 +44,7 @@ Name one or more folders. Together with their subfolders, they're one queue.
 | `--sent FOLDER` | Where the mailer keeps sent mail, inside the spool or outside it. May be repeated. |
 | `--failed FOLDER` | Where it keeps mail that it has given up on. May be repeated. |
 | `--find TEXT` | In place of the report, say what became of each message with TEXT in its name. May be repeated. |
+| `--older-than TIME` | Leave out mail in the spool that's younger than TIME, which is written as for `--interval`, and is at least 1ms. |
 | `-n`, `--listings N` | How many listings to take. The default is 7. |
 | `-i`, `--interval TIME` | How long to wait between them. The default is 5s. |
 | `--top N` | How many passed-over messages to name, and how many failed ones. The default is 10. |
@@ -64,7 +66,7 @@ With `--sent` or `--failed`, this follows the rates:
       failed/order-23.eml
     and 1 more (see --top)
 
-The second line is mail that reached those folders after the first listing without being listed in the spool. The paths are the failed messages of both lines, and their number is under the headline too. A queue that fell by no more than its failed departures is "Not draining", and gets no finishing time.
+The second line is mail that reached those folders after the first listing without being counted as waiting. The paths are the failed messages of both lines, and their number is under the headline too. A queue that fell by no more than its failed departures is "Not draining", and gets no finishing time.
 
 `--find` takes the same survey, and answers each TEXT in turn, with a line for each message or `TEXT: not found`:
 
@@ -74,6 +76,18 @@ The second line is mail that reached those folders after the first listing witho
     spool/order-20.eml: untraced
 
 It looks at every name that a message was listed under, without folders and retry marks. Case matters, and 17 doesn't find order-170.eml.
+
+## Only the late mail
+
+Fresh mail that's leaving can hide late mail that's stuck. With `--older-than 15m`, younger mail in the spool is left out of the counts, the rates, the service order, the overtaking and `--find`, so `--older-than 15m --find order` lists the late orders. The report says so above its headline:
+
+    Only mail at least 15m 0s old is counted.
+    Not draining: the queue went from 30 to 30 in 30s.
+
+- Age is judged at each listing. Exactly TIME is old enough, and a message whose age is unknown is included, since it may be late.
+- A message that comes of age during the survey is an arrival at that listing, and its earlier retries aren't counted. No retry during the survey makes it younger.
+- One that leaves too young is no departure. If it has reached a sent or failed folder, it was never seen waiting.
+- Sent and failed mail is reported whatever its age, and the report's notes look at all the mail.
 
 ## How a retry is recognized
 
@@ -85,16 +99,18 @@ A file is a message that was seen before if either of these holds:
 ## What listings can't show
 
 - A message that comes and goes between two listings is never seen, so the rates are lower bounds. With a newest-first mailer that can be most of the traffic. The time to empty uses the net change, which is unaffected.
-- A retry that both changes the file and gives it an unrelated name looks like a departure and an arrival.
+- A retry that both changes the file and gives it an unrelated name looks like a departure and an arrival. With `--older-than` that arrival is young, so the late mail seems to fall.
 - Two messages whose names differ only by retry marks are counted as one, unless both were listed before their names came to match.
 - Names are taken never to be reused. A new message with the name of one in a sent or failed folder is that message, and has failed for as long as the failed file stays.
 - A mark that's given with `--retry-mark` has to follow the extension, so with `#`, `17#1.eml` doesn't match `17.eml`.
 - A message that's out of sight throughout the last listing looks departed. That includes one that's been given a hidden or ignored name.
-- Finished mail that's cleared away before the last listing is untraced.
+- Finished mail that's cleared away before the last listing is untraced. If it was never seen waiting, it's in no count.
+- Mail that was sent before the survey, and is moved to a failed folder during it, isn't counted as failed during the survey.
 - A draft is a message unless it's ignored. If a listing catches one that then replaces a waiting message, that message looks departed.
 - A listing counts every message that it saw while it ran, so a slow one counts too many. If a fall in the count could be due to that, the report calls it unclear, and gives no time to empty. After a slow first listing, a time that is given can be as little as half the true one.
 - A message that's renamed many times a second can be missed, and look like an arrival or a departure. The report has a note if it sees names change that fast.
-- Age comes from a file's modification time when it's first seen, so a message that was rewritten before the survey looks younger than it is.
+- Age comes from a file's modification time when it's first seen, so a message that was rewritten before the survey, or during its first listing, looks younger than it is. **If the mailer rewrites or touches a message at each retry, `--older-than` can leave out mail that's late.**
+- A name that's gone before it can be looked up may be late mail's, so very busy fresh mail can make a small fall in the late mail unclear.
 
 A listing of a million messages took about 4 seconds, and a survey of them about 800 MB. Sent and failed folders are listed in full too: with a million more there, a listing took about 9 seconds, and the survey 1.6 GB.
 
@@ -102,6 +118,7 @@ A listing of a million messages took about 4 seconds, and a survey of them about
 
 Proved, for any listings:
 
+- With `--older-than TIME`, a message is counted as waiting from the first listing at which it's TIME old, by its date or by how long it's been watched, or at once if its age is unknown. Before that it's in none of an interval's counts, neither overtakes nor is overtaken, and is no sent, failed or untraced departure. Without the option, every message is counted from the listing that first had it. What follows says "counted as waiting" and "an arrival" of mail that's old enough. Younger mail is followed by the same rules.
 - In each interval, the earlier count plus the arrivals minus the departures is the later count. Every listed file belongs to a message that's counted as waiting, and an unchanged file never passes to another message.
 - A message is never counted as departed while a listing has its unchanged file, under whatever name. Nor while a listed file has its id (a name that it last had, without retry marks), unless that file belongs to another message that was already known.
 - If a name was gone before it could be looked up, and has the id of the name that a known message is shown under, a message with that id is counted as waiting.
@@ -114,7 +131,7 @@ Proved, for any listings:
 - A message is called passed over exactly when it's still waiting, and younger ones departed in at least two intervals. Its counts of overtakers and of intervals are exact, and the most overtaken come first. Its age is that of the listing and the file that it was first seen with, whatever its retries do.
 - A listing fails if a folder or a name can't be read, for any reason but that it has vanished. A listing that failed is never recorded, and one that's recorded has all the files that were found.
 
-These proofs begin with the files that a listing found, and end with the numbers that the report is given. They take each file's id and metadata, each listing's count of names, and the survey's length, as they come. They don't say that the program never panics.
+These proofs begin with the files that a listing found, and end with the numbers that the report is given. They take each file's id and metadata, each listing's times and count of names, and the survey's length, as they come. They don't say that the program never panics.
 
 Checked by the compiler: its only file operations are opening folders, listing names and reading metadata. As it runs, its limits also keep it from writing, and from reading outside the named folders.
 
@@ -125,9 +142,11 @@ Only tested:
 - Which kind of folder a file is in, where named folders nest, and that a message that moves straight to a sent or failed folder during a listing is found.
 - Which message a new file in those folders belongs to, which ones were never seen waiting or were put back, and the path that each is shown under. The states and counts are compared with a model mailer's own records.
 - `--find`, and its answers.
+- Leaving young mail out of the service order, the count of names, `--find` and the retries shown for one message, and counting it as never seen waiting.
+- That the answers without `--older-than` are the same as before it was added.
 - Removing retry marks, and choosing a match where several files or messages share an id.
 - Timing the listings, which the rates and the finishing time depend on, and the rates themselves.
 - The service order, against a model that compares every pair, and at the edge of each threshold.
 - The printed report, with its notes and its warning that a fall may be chance.
 
-One test renames messages under the built program as it runs, and checks with inotify that none is opened. Another moves them to sent and failed folders, and checks that none is untraced. Those tests need Python 3.
+One test renames messages under the built program as it runs, and checks with inotify that none is opened. Another moves them to sent and failed folders, and checks that none is untraced. A third delivers only the fresh mail, and checks that the late mail stays level. Those tests need Python 3.
