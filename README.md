@@ -116,22 +116,53 @@ A listing of a million messages took about 4 seconds, and a survey of them about
 
 ## What's proved, and what's tested
 
-Proved, for any listings:
+The proofs hold for any listings. They begin with the files that a listing found, and end with the numbers that the report is given. They trust each file's name and metadata, the removal of retry marks, and the survey's own timing and count of names. They don't say that the program never panics.
 
-- With `--older-than TIME`, a message is counted as waiting from the first listing at which it's TIME old, by its date or by how long it's been watched, or at once if its age is unknown. Before that it's in none of an interval's counts, neither overtakes nor is overtaken, and is no sent, failed or untraced departure. Without the option, every message is counted from the listing that first had it. What follows says "counted as waiting" and "an arrival" of mail that's old enough. Younger mail is followed by the same rules.
-- In each interval, the earlier count plus the arrivals minus the departures is the later count. Every listed file belongs to a message that's counted as waiting, and an unchanged file never passes to another message.
-- A message is never counted as departed while a listing has its unchanged file, under whatever name. Nor while a listed file has its id (a name that it last had, without retry marks), unless that file belongs to another message that was already known.
-- If a name was gone before it could be looked up, and has the id of the name that a known message is shown under, a message with that id is counted as waiting.
-- A known message is only found in a listing that has one of its files, or a name with its id. A new file is an arrival unless it shares an id with the message that it joins, or with another of that message's files. No two arrivals in a listing are shown under one id, and none was listed under the id of a known file in that listing.
-- An interval's retries are the messages that were waiting at both of its ends, and were followed to a moved or changed file or came back after being missed. None of them is among its departures.
-- A finishing time is worked out exactly when messages are left and both the count of messages and the count of names fell, over the whole survey and over its last third, with the names falling at least half as far in all, and the messages by more than the failed departures. It's the time that the survey's net rate needs to clear the messages. A fall is put down to failure exactly when it's no more than the failed departures.
+**That a message gets the right date isn't proved.** It's proved to keep the date of one of the files that it was first listed with in the spool, but that needn't be its oldest. So a fresh marker or working copy beside a late message can make it look young, and so can copying it back from a failed folder. `--older-than` then leaves it out, and the wrong messages can be called passed over. REVIEWS.md has examples.
+
+Below, a name *matches* another if they're the same apart from retry marks.
+
+Proved of the counts:
+
+- In each interval, the earlier count plus the arrivals minus the departures is the later count.
+- Without `--older-than`, every file that's listed in the spool belongs to a message that's counted as waiting.
+- With `--older-than TIME`, a waiting message is counted from the first listing at which it's TIME old, by its date or by how long it's been watched. One that's dated over a minute ahead has an unknown age, and is counted at once.
+- Until then it's followed like any other, but the rules here don't count it: it isn't waiting, arriving, departing or retried, and it neither overtakes nor is overtaken.
+
+Proved of following a message in the spool:
+
+- An unchanged file never passes to another message, and its message hasn't departed while the spool's listing has it, under whatever name.
+- Nor has a message departed while a listed file matches its latest name, unless that file belongs to another message that was already known.
+- If a name is gone before it can be looked up, and matches the one that a known message is shown under, a message with a matching name is still waiting.
+- A known message is only found again by one of its files, or by a matching name.
+- A new file is an arrival, unless its name matches the message that it joins, or another of that message's files. No two arrivals in a listing are shown under matching names, and none matches a known file in that listing.
+- An interval's retries are the messages that waited at both of its ends, and whose file moved, changed or came back after being missed. None of them is among its departures.
+
+Proved of the finishing time:
+
+- One is given exactly when messages are left and all of these hold:
+  - The count of messages fell over the whole survey, by more than the failed departures.
+  - The count of names in the spool fell at least half as far.
+  - Both fell over the survey's last third.
+- It's the time that the survey's net rate needs to clear the messages.
+- A fall is put down to failure exactly when it's no more than the failed departures.
+
+Proved of sent and failed mail:
+
 - Every departure is exactly one of sent, failed and untraced.
-- A message is called sent only if the last listing found its file in a sent folder, or a name there with its id that was gone before it could be looked up. It's never called sent if that listing found a file of its in the spool or a failed folder, nor untraced if it found one anywhere. A message with a file in the spool is waiting.
+- A message is called sent only if the last listing found its file in a sent folder, or a matching name there that was gone before it could be looked up.
+- It's never called sent if that listing found a file of its in the spool or a failed folder, nor untraced if it found one anywhere. With a file in the spool, it's waiting.
 - Adding a listing's sent and failed files changes no message's arrival, departure, retries or age.
-- A message is called passed over exactly when it's still waiting, and younger ones departed in at least two intervals. Its counts of overtakers and of intervals are exact, and the most overtaken come first. Its age is that of the listing and the file that it was first seen with, whatever its retries do.
-- A listing fails if a folder or a name can't be read, for any reason but that it has vanished. A listing that failed is never recorded, and one that's recorded has all the files that were found.
 
-These proofs begin with the files that a listing found, and end with the numbers that the report is given. They take each file's id and metadata, each listing's times and count of names, and the survey's length, as they come. They don't say that the program never panics.
+Proved of overtaking:
+
+- A message is called passed over exactly when it's still waiting, and younger ones departed in at least two intervals. Here "younger" means first seen in a later listing, or in the same listing with a later date. No retry during the survey changes that.
+- Its counts of overtakers and of intervals are exact, and the most overtaken come first.
+
+Proved of unreadable folders:
+
+- A listing fails if a folder or a name can't be read, for any reason but that it has vanished.
+- A listing that failed is never recorded, and one that's recorded has all the files that were found.
 
 Checked by the compiler: its only file operations are opening folders, listing names and reading metadata. As it runs, its limits also keep it from writing, and from reading outside the named folders.
 
@@ -144,7 +175,7 @@ Only tested:
 - `--find`, and its answers.
 - Leaving young mail out of the service order, the count of names, `--find` and the retries shown for one message, and counting it as never seen waiting.
 - That the answers without `--older-than` are the same as before it was added.
-- Removing retry marks, and choosing a match where several files or messages share an id.
+- Removing retry marks, and choosing a match where several files or messages have matching names.
 - Timing the listings, which the rates and the finishing time depend on, and the rates themselves.
 - The service order, against a model that compares every pair, and at the edge of each threshold.
 - The printed report, with its notes and its warning that a fall may be chance.
