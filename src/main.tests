@@ -872,3 +872,54 @@ test "setting the date back neither drops late mail nor stops young mail from ag
     expect rows == ["0s 1", "10s 0 0 0 1", "20s 1 0 0 2", "30s 0 0 0 2"]
   })
 }
+
+test "a fresh marker doesn't hide a late message" with scenarios {
+  with_tool(() => {
+    enqueue(0, 20)
+    wait(3h)
+    for number in 0..20 { write_file("{path_of(number)}.sending", "") }
+    expect run_command("--older-than 15m spool").stdout
+      .contains("counted.\nNot draining: the queue went from 20 to 20")
+  })
+}
+
+test "a fresh working copy doesn't make a message younger, whichever is shown" with scenarios {
+  (first, last) = each(("new", "work"), ("work", "new"))
+  with_tool(() => {
+    write_file("new/order-10.eml", "mail")
+    wait(3h)
+    for number in [10, 11] { write_file("work/order-{number}.eml", "mail") }
+    expect run_command("--older-than 15m --find 10 --find 11 {first} {last}").stdout
+      == "{last}/order-10.eml: waiting, 3h 0m old, retries seen: 0\n11: not found\n"
+  })
+}
+
+test "delivering the oldest from working copies passes nobody over" with scenarios {
+  with_tool(() => {
+    build_backlog(20)
+    copies = [0, 1].map(number => path_of(number).replace("spool/", "work/"))
+    for path in copies { write_file(path, "mail") }
+    output = survey_while("spool work", turn => if turn < 2 {
+      deliver(turn, turn + 1)
+      remove_file(copies[turn])
+    }).stdout()
+
+    expect output.contains("Passed over: no message")
+  })
+}
+
+test "a marker doesn't make a message younger if it's also linked under another name"
+    with scenarios {
+  (folders, shown) = each(("new work", "work/job-5"), ("work new", "new/order-10.eml.sending"))
+  with_tool(() => {
+    for path in ["new/order-10.eml", "work/.keep"] { write_file(path, "mail") }
+    wait(3h)
+    write_file("new/order-10.eml.sending", "")
+    main_host().run_function(() => {
+      file_details.make_hard_link("new/order-10.eml", "work/job-5") catch e { panic("{e}") }
+    })
+
+    expect run_command("--find 10 {folders}").stdout
+      == "{shown}: waiting, 3h 0m old, retries seen: 0\n"
+  })
+}
