@@ -2,7 +2,7 @@
 part aging, tracing
 
 import ./listing { File, Fingerprint, Glimpses, Timing }
-import ./matching { Owners, has_namesake, is_listed, is_named_like, is_owned_below, keeps }
+import ./matching { Owners, has_namesake, is_listed, is_named_like, is_owned_below, keeps, owns }
 
 // How far a file server's clock may run ahead of ours before a file counts as dated in the future.
 const clock_tolerance = 1m
@@ -94,8 +94,12 @@ pub fn History.record(edit self, found: [File], ended: Moment) {
       and message.counted_from == message.first
       and found.has(message.file)
       and message.first_name == message.file.name
-      and is_dated_by_file(message, ended)
       and not (old @owners).has(message.file.fingerprint)
+  }
+
+  // An arrival's date is the earliest among its files.
+  claim every index in known..@messages.size {
+    is_earliest(@messages[index].written, index, @owners, found, ended)
   }
 
   // No message is counted twice: an arrival's id is neither another's nor that of a known file.
@@ -139,9 +143,26 @@ pub fn History.record(edit self, found: [File], ended: Moment) {
   @listings += 1
 }
 
-spec fn is_dated_by_file(message: Message, ended: Moment) -> Bool {
-  modified = message.file.fingerprint.modified.moment()
-  if modified > ended + 1m { message.written is none } else { message.written == modified }
+// The date is one of the message's files', and none is earlier. Those over a minute ahead have
+// none.
+spec fn is_earliest(
+  written: Moment?,
+  index: Int,
+  owners: Owners,
+  found: [File],
+  ended: Moment,
+) -> Bool {
+  (every file in found {
+    spec modified = file.fingerprint.modified.moment()
+    not owns(index, file, owners)
+      or modified > ended + 1m
+      or (written is some(date) and date <= modified)
+  })
+    and if written is some(date) {
+      date <= ended + 1m and any file in found {
+        owns(index, file, owners) and file.fingerprint.modified.moment() == date
+      }
+    }
 }
 
 spec fn resembles(a: File, b: File) -> Bool { a.id == b.id or a.fingerprint == b.fingerprint }

@@ -221,7 +221,7 @@ spec fn is_among(index: Size, owners: Owners, holders: Map<Text, Size>) -> Bool 
   (any _, owner in owners { owner == index }) or any _, holder in holders { holder == index }
 }
 
-spec fn owns(index: Int, file: File, owners: Owners) -> Bool {
+pub spec fn owns(index: Int, file: File, owners: Owners) -> Bool {
   owners.get(file.fingerprint) is some(owner) and owner == index
 }
 
