@@ -15,6 +15,8 @@
 8. A message is called sent only if the last listing found it in a sent folder, and in neither the spool nor a failed folder.
 9. With `--older-than TIME`, no message is counted as waiting before it's TIME old, unless its age is unknown.
 10. Without `--older-than`, no message is left out for its age.
+11. No newer file, in any folder, makes a message younger.
+12. The order of the folders on the command line never changes a message's age.
 
 ## Other rules
 The owner has settled these as limits:
@@ -39,7 +41,9 @@ The spool:
 - An order is named if it fits at least 80% of the pairs, and is more than three standard deviations from chance. If a second fits within two points of it, both are named.
 - Order is judged by when each message first departs or is retried. Messages that never moved only count if the others don't settle it, and the report then says so.
 - Alphabetical means by the bytes of the file's name as it was first seen, without its folder.
-- A message is older if an earlier listing had it, or else if its modification time is earlier. One that's dated over a minute ahead has an unknown age, and is no evidence of order.
+- A message's date is the earliest modification time among its files in the first listing that has it. Later files don't change it, even older ones. If that date is over a minute ahead, its age is unknown, and it's no evidence of order.
+- Hard links with unrelated names, and the files that are named like any of them, all get the earliest of their dates, even where they're counted as several messages. Names are taken for hard links if they're there throughout a listing.
+- A message is older if an earlier listing had it in the spool, or else if its date is earlier.
 - A message is passed over if younger ones departed in at least two intervals. The most overtaken are named first.
 - A fall is "unclear", and gets no finishing time, unless the number of names in the spool fell too: over the last third of the survey, and over all of it by at least half as much. That compares the fewest names that the earlier listing is sure of with the most that the last one saw at once.
 - A finishing time is marked as possibly chance if the fall is within two standard deviations of what the arrivals would cause in a level queue.
@@ -60,7 +64,7 @@ Sent and failed mail:
 
 `--older-than TIME`:
 - Mail in the spool that's younger than TIME is left out of the counts, the rates, the service order, the overtaking and `--find`. Exactly TIME is old enough, and so is an unknown age.
-- Age is judged as each listing begins on the spool, so a slow listing counts nothing early. It's the time since the message's date when it was first seen, or since the end of the listing that first had it, if that's longer. No retry makes a message younger, and once it's counted it stays so, even if the clock is set back.
+- Age is judged as each listing begins on the spool, so a slow listing counts nothing early. It's the time since the message's date, or since the end of the listing that first had it in the spool, if that's longer. No retry makes a message younger, and once it's counted it stays so, even if the clock is set back.
 - A message that comes of age is an arrival at that listing, even one that missed it, if it comes back. Retries up to that listing aren't counted, nor is being overtaken before it.
 - One that's too young at the last listing that has it is no departure. If it's then sent or failed, it was never seen waiting, and `--find` shows it, as it does one that was cleared out of those folders. If it just vanished, it's not found.
 - A young message that's still in the spool is neither sent nor failed, even if those folders have a copy.

@@ -33,7 +33,13 @@ fn Scene.entries(self) -> List<Entry> {
   @first.filter(entry => @first.first_where(one => one.name == entry.name) == entry)
 }
 
-fn Scene.written_later(self) -> Map<Name, Hours> { Map.of_pairs(@later) }
+// A message that's also listed under another stem would give up a name that's written over.
+fn Scene.written_later(self) -> Map<Name, Hours> {
+  Map.of_pairs(@later.filter(((name, _)) => {
+    own = message_of(name.stem, @entries())
+    own.all(one => one.name.stem == name.stem) or own.all(one => one.name != name)
+  }))
+}
 
 fn write_aged(path: Path, hours: Hours, start: Moment) {
   io.save(path, "mail")

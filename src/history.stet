@@ -1,11 +1,8 @@
 // Follows each message from one listing to the next. Listings are numbered from 0.
-part aging, tracing
+part aging, dating, tracing
 
 import ./listing { File, Fingerprint, Glimpses, Timing }
 import ./matching { Owners, has_namesake, is_listed, is_named_like, is_owned_below, keeps, owns }
-
-// How far a file server's clock may run ahead of ours before a file counts as dated in the future.
-const clock_tolerance = 1m
 
 // A message is in the spool at every listing from `first` to `last`, even one that missed it. So
 // when a missing message comes back, its departure is undone.
@@ -16,7 +13,8 @@ pub data Message {
   last: Size,
   counted_from: Size,  // The first listing that hasn't found it too young, which may be the next.
   first_name: Text,
-  written: Moment?,  // As it was first seen, since a retry may touch the file.
+  // Its date, from the first listing that had it, since a retry may touch a file.
+  written: Moment?,
   retried_at: List<Size> = [],
 }
 
@@ -99,7 +97,7 @@ pub fn History.record(edit self, found: [File], ended: Moment) {
 
   // An arrival's date is the earliest among its files.
   claim every index in known..@messages.size {
-    is_earliest(@messages[index].written, index, @owners, found, ended)
+    is_earliest(@messages[index].written, none, index, @owners, found, ended)
   }
 
   // No message is counted twice: an arrival's id is neither another's nor that of a known file.
@@ -138,31 +136,10 @@ pub fn History.record(edit self, found: [File], ended: Moment) {
   now = @listings
   matching.follow_rewrites(edit @owners, @messages, found, now)
   arrived = matching.admit(edit @owners, found, @messages.size)
-  @messages.append(arrived.map(position => arrival(found[position], now, ended)))
+  @messages.append(arrived.map(position => arrival(found[position], now)))
+  if not arrived.is_empty() { backdate(edit @messages, @owners, found, now, ended) }
   move_to_files(edit @messages, @owners, found, now)
   @listings += 1
-}
-
-// The date is one of the message's files', and none is earlier. Those over a minute ahead have
-// none.
-spec fn is_earliest(
-  written: Moment?,
-  index: Int,
-  owners: Owners,
-  found: [File],
-  ended: Moment,
-) -> Bool {
-  (every file in found {
-    spec modified = file.fingerprint.modified.moment()
-    not owns(index, file, owners)
-      or modified > ended + 1m
-      or (written is some(date) and date <= modified)
-  })
-    and if written is some(date) {
-      date <= ended + 1m and any file in found {
-        owns(index, file, owners) and file.fingerprint.modified.moment() == date
-      }
-    }
 }
 
 spec fn resembles(a: File, b: File) -> Bool { a.id == b.id or a.fingerprint == b.fingerprint }
@@ -187,11 +164,8 @@ spec fn is_followed_or_left(before: Message, after: Message, found: [File], now:
   }
 }
 
-// Some mailers date a file with its next attempt. That says nothing about its age, so it's dropped.
-fn arrival(file: File, now: Size, ended: Moment) -> Message {
-  modified = file.fingerprint.modified.moment()
-  written = if modified <= ended + clock_tolerance { modified } else { none }
-  Message { file, first: now, last: now, counted_from: now, first_name: file.name, written }
+fn arrival(file: File, now: Size) -> Message {
+  Message { file, first: now, last: now, counted_from: now, first_name: file.name, written: none }
 }
 
 // Marks each listed file's message as waiting. If it has several, the latest sighting stands.

@@ -220,14 +220,15 @@ fn count_states(states: [State]) -> Tally {
   }
 }
 
-// Whether a message was old enough at any listing that had it in the spool. Its date is that of the
-// file that it was first shown under there, and the listings are ten seconds apart.
+// Whether a message was old enough at any listing that had it in the spool. Its date is the
+// earliest among the files that it was first listed with there, and the listings are ten seconds
+// apart.
 fn was_late(listings: [List<Held>], number: Int, min_age: Duration) -> Bool {
   var written: Moment? = none
   for at, listing in listings {
-    shown =
-      listing.last_where(one => one.number == number and one.file.role == :spool) else continue
-    date = written else shown.file.fingerprint.modified.moment()
+    own = listing.filter(one => one.number == number and one.file.role == :spool)
+    earliest = own.map(one => one.file.date()).min() else continue
+    date = written else earliest
     if today + 10s * at - date >= min_age { return true }
     written = date
   }

@@ -17,6 +17,8 @@ pub data File { id: Text, folder: Text, name: Text, fingerprint: Fingerprint, ro
 
 pub fn File.path(self) -> Text { "{@folder}/{@name}" }
 
+pub fn File.date(self) -> Moment { @fingerprint.modified.moment() }
+
 // Sorts paths by their bytes on the disk, which needn't be UTF-8.
 pub fn path_order(path: Str) -> List<u8> { system.raw_name_bytes(path) }
 

@@ -910,7 +910,11 @@ test "delivering the oldest from working copies passes nobody over" with scenari
 
 test "a marker doesn't make a message younger if it's also linked under another name"
     with scenarios {
-  (folders, shown) = each(("new work", "work/job-5"), ("work new", "new/order-10.eml.sending"))
+  (folders, shown): (Str, List<Text>) = each(
+    ("new work", ["new/order-10.eml.sending", "work/job-5"]),
+    ("work new", ["new/order-10.eml.sending"]),
+  )
+
   with_tool(() => {
     for path in ["new/order-10.eml", "work/.keep"] { write_file(path, "mail") }
     wait(3h)
@@ -920,6 +924,6 @@ test "a marker doesn't make a message younger if it's also linked under another 
     })
 
     expect run_command("--find 10 {folders}").stdout
-      == "{shown}: waiting, 3h 0m old, retries seen: 0\n"
+      == shown.map(path => "{path}: waiting, 3h 0m old, retries seen: 0\n").join("")
   })
 }

@@ -59,6 +59,12 @@ pub data Snapshot {
   folder_times: Map<Text, FileTime> = Map(),  // When each folder's names last changed.
 }
 
+// The files whose names both the first sweep and the last one found.
+pub fn Snapshot.lasting(self) -> List<read File> {
+  last = @sweeps.last() else return []
+  last.steady.filter(position => position < @first_sweep_size).map(position => @found[position])
+}
+
 // A listing that's under way. Later sweeps only look up new names, which leaves a rename little
 // time to slip between reading a name and looking it up.
 data Progress {
@@ -79,10 +85,12 @@ pub fn Spool.list(self) -> Listing {
   // spool's part, which would then count too many.
   var finished = Progress {}
   for root in @finished_roots { @sweep(root, edit finished) }
+  first_sweep_size = finished.snapshot.found.size
   (date, began) = (Clock.now(), Clock.monotonic())
   spool = @settle(@roots, Progress {})
   timing = Timing { date, began, ended: Clock.monotonic() }
-  Listing { spool, finished: @settle(@finished_roots, finished), timing }
+  settled = @settle(@finished_roots, finished)
+  Listing { spool, finished: Snapshot { ..settled, first_sweep_size }, timing }
 }
 
 // Nothing failed to be read, but for subfolders and names that had vanished.

@@ -1,6 +1,7 @@
 // Takes the listings, and keeps what they showed.
 import system { FileTime }
 import tasks
+import ./hard_links
 import ./history { History }
 import ./ledger { Ledger }
 import ./listing { Headcount, Timing, headcount }
@@ -37,43 +38,26 @@ pub fn Survey.new(sought: [Text] = [], older_than: Duration? = none) -> Survey {
 
 pub fn Survey.run(edit self, folders: Spool, listings: Int, pause: Duration) {
   // Only a whole listing is recorded, with all of its files, and only once.
-  claim before Survey.record_spool(_, snapshot, timing) {
-    (last Spool.list(_) returned whole
-        and identical(snapshot, whole.spool)
-        and timing == whole.timing)
+  claim before Survey.record(_, listing) {
+    (last Spool.list(_) returned whole and identical(listing, whole))
       and Spool.list never failed
-      and Survey.record_spool.calls.size == Spool.list.calls.size - 1
-  }
-
-  claim before Ledger.record(_, _, waiting, finished, glimpses, _) {
-    (last Spool.list(_) returned whole
-        and identical(waiting, whole.spool.found)
-        and identical(finished, whole.finished.found)
-        and identical(glimpses, whole.finished.glimpses))
-      and Spool.list never failed
-      and Survey.record_spool.calls.size == Spool.list.calls.size
-      and Ledger.record.calls.size == Spool.list.calls.size - 1
-  }
-
-  claim before History.add_glimpses(_, glimpses) {
-    last Spool.list(_) returned whole and identical(glimpses, whole.spool.glimpses)
+      and Survey.record.calls.size == Spool.list.calls.size - 1
   }
 
   @has_finished_folders = folders.has_finished_folders()
   var folder_times = Map<Text, FileTime>()
   for index in 0..listings {
-    invariant Survey.record_spool.calls.size == Spool.list.calls.size
-    invariant Ledger.record.calls.size == Spool.list.calls.size
+    invariant Survey.record.calls.size == Spool.list.calls.size
 
     if index > 0 and tasks.sleep(pause) is not :woke { return }
-    Listing { spool: snapshot, finished, timing } = folders.list()
+    listing = folders.list()
+    Listing { spool: snapshot, finished, .. } = listing
     @ended = Clock.now()
     if index > 0 and snapshot.folder_times != folder_times { @have_folders_changed = true }
     folder_times = snapshot.folder_times
     if snapshot.is_outrun or finished.is_outrun { @was_outrun = true }
-    @record_spool(snapshot, timing)
+    @record(listing)
     @headcounts.push(@count_names(snapshot))
-    @ledger.record(edit @seen, snapshot.found, finished.found, finished.glimpses, @ended)
     for edit search in @searches {
       search.look_through(snapshot.found)
       search.look_through(finished.found)
@@ -85,18 +69,35 @@ pub fn Survey.run(edit self, folders: Spool, listings: Int, pause: Duration) {
   }
 }
 
-fn Survey.record_spool(edit self, snapshot: Snapshot, timing: Timing) {
+fn Survey.record(edit self, listing: Listing) {
+  claim before record_spool(_, snapshot, _) { identical(snapshot, listing.spool) }
+  claim before Ledger.record(_, _, waiting, finished, glimpses, _) {
+    identical(waiting, listing.spool.found)
+      and identical(finished, listing.finished.found)
+      and identical(glimpses, listing.finished.glimpses)
+  }
+
+  claim record_spool.calls.size == 1 and Ledger.record.calls.size == 1
+  claim @seen.listings == old @seen.listings + 1
+  claim every file in listing.spool.found { @seen.is_in_latest(file) }
+
+  Listing { spool, finished, timing } = listing
+  record_spool(edit @seen, spool, @ended)
+  @ledger.record(edit @seen, spool.found, finished.found, finished.glimpses, @ended)
+  @seen.share_dates(hard_links.shared_dates(listing, hard_links.find(listing)), @ended)
+  @timings.push(timing)
+  if @older_than is some(min_age) { @seen.leave_out_young(min_age, @timings) }
+}
+
+fn record_spool(edit seen: History, snapshot: Snapshot, ended: Moment) {
   claim before History.record(_, found, _) {
     identical(found, snapshot.found) and History.record.calls.size == 0
   }
 
-  claim @seen.listings == old @seen.listings + 1
-  claim every file in snapshot.found { @seen.is_in_latest(file) }
+  claim before History.add_glimpses(_, glimpses) { identical(glimpses, snapshot.glimpses) }
 
-  @seen.record(snapshot.found, @ended)
-  @seen.add_glimpses(snapshot.glimpses)
-  @timings.push(timing)
-  if @older_than is some(min_age) { @seen.leave_out_young(min_age, @timings) }
+  seen.record(snapshot.found, ended)
+  seen.add_glimpses(snapshot.glimpses)
 }
 
 // Young mail's names would hide a fall in the late mail, or bear out one that didn't happen.
