@@ -927,3 +927,52 @@ test "a marker doesn't make a message younger if it's also linked under another 
       == shown.map(path => "{path}: waiting, 3h 0m old, retries seen: 0\n").join("")
   })
 }
+
+test "failed mail that's copied back keeps its age, before the survey or during it" with scenarios {
+  is_early = each(true, false)
+  with_tool(() => {
+    write_file("failed/order-17.eml", "mail")
+    wait(3h)
+    if is_early { write_file("spool/order-17.eml", "mail") }
+    process = survey_while("--older-than 15m --failed failed --find 17 spool", turn => {
+      if turn == 1 and not is_early { write_file("spool/order-17.eml", "mail") }
+    })
+
+    expect process.stdout() == "spool/order-17.eml: waiting, 3h 0m old, retries seen: 0\n"
+  })
+}
+
+test "failed mail that's put back is a late arrival, even if its old file has gone" with scenarios {
+  with_tool(() => {
+    write_file("failed/order-17.eml", "mail")
+    wait(3h)
+    output = survey_while("--older-than 15m --failed failed spool", turn => match turn {
+      0 => remove_file("failed/order-17.eml")
+      1 => write_file("spool/order-17.eml", "mail")
+      else => {}
+    }).stdout()
+
+    rows = output.lines()[5..8].map(line => line.words().list()[1..].join(" "))
+    expect rows == ["0 0 0 0", "1 0 0 1", "0 0 0 1"]
+  })
+}
+
+test "a copy takes its age from sent or failed mail, unless names are per folder" with scenarios {
+  with_tool(() => {
+    for path in ["failed/order-17.eml", "sent/order-19.eml"] { write_file(path, "mail {path}") }
+    wait(4s)
+    output = answers_for(
+      "--older-than 3s --sent sent --failed failed --find 17 --find 18 --find 19 again",
+      ["again/order-17.eml", "again/order-18.eml", "again/order-19.eml"],
+    )
+    expect output == """
+      again/order-17.eml: waiting, under 1m old, retries seen: 0
+      18: not found
+      again/order-19.eml: waiting, under 1m old, retries seen: 0
+
+      """
+
+    options = "--older-than 3s --names-per-folder --failed failed --find 17 other"
+    expect answers_for(options, ["other/order-17.eml"]) == "failed/order-17.eml: failed\n"
+  })
+}
