@@ -2,13 +2,21 @@
 import file_details
 import io
 import system { FakeDisk, FileTime }
+import ./listing { Role }
 import ./naming { Naming }
 import ./spool { Spool }
 import ./survey { Survey }
 
 with Fs, Disk, FileInfo, FileControl = FakeDisk.new()
 
-type Folder = new | cur | work
+table Folder | role: Role {
+  new        | :spool
+  work       | :spool
+  sent       | :sent
+  failed     | :failed
+  bounced    | :failed
+}
+
 type Stem = Int where 0 <= it < 4
 type Inode = Int where 0 <= it < 6
 type Hours = Int where -1 <= it <= 4  // How old a file is. It may be dated ahead.
@@ -47,7 +55,13 @@ fn write_aged(path: Path, hours: Hours, start: Moment) {
   file_details.set_times(path, time, time)
 }
 
-// For each name in the last listing, its message's age in hours, if that's known.
+fn paths_of(order: [Folder], role: Role) -> List<Path> {
+  var paths = List<Path>()
+  for folder in order.filter(one => one.role == role) { paths.push("./{folder.name}") }
+  paths
+}
+
+// For each name that's left in the spool, its message's age in hours, if that's known.
 fn surveyed_ages(scene: Scene, order: [Folder]) -> Map<Name, Int?> {
   for folder in Folder.all.map(one => one.name) + ["store"] {
     io.remove_tree("./{folder}")
@@ -62,9 +76,8 @@ fn surveyed_ages(scene: Scene, order: [Folder]) -> Map<Name, Int?> {
     }
   }
 
-  var paths = List<Path>()
-  for folder in order { paths.push("./{folder.name}") }
-  folders = Spool(paths, [], Naming {})
+  folders =
+    Spool(paths_of(order, :spool), [], Naming {}, paths_of(order, :sent), paths_of(order, :failed))
   var taken = Survey()
   taken.run(folders, 1, 1s)
   for name, hours in scene.written_later() { write_aged(name.path(), hours, start) }
@@ -94,7 +107,7 @@ fn message_of(stem: Stem, entries: [Entry]) -> List<Entry> {
   own
 }
 
-// The ticket's rule: the earliest among its files in the first listing that has it.
+// The ticket's rule: the earliest among its files in the first listing that has it, in any folder.
 fn right_age(scene: Scene, stem: Stem) -> Int? {
   var ages = message_of(stem, scene.entries()).map(entry => scene.ages[entry.inode])
   if ages.is_empty() {
@@ -107,7 +120,7 @@ fn right_age(scene: Scene, stem: Stem) -> Int? {
 
 test "a message is as old as its oldest file when it's first listed, in any order of the folders" (
   scene: Scene,
-  ranks: [u8; 3],
+  ranks: [u8; 5],
 ) {
   for name, age in surveyed_ages(scene, Folder.all.sorted_by(folder => ranks[Int(folder)])) {
     expect (name, age) == (name, right_age(scene, name.stem))

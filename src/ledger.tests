@@ -221,15 +221,14 @@ fn count_states(states: [State]) -> Tally {
 }
 
 // Whether a message was old enough at any listing that had it in the spool. Its date is the
-// earliest among the files that it was first listed with there, and the listings are ten seconds
-// apart.
+// earliest among its files in the first listing that has it, and listings are ten seconds apart.
 fn was_late(listings: [List<Held>], number: Int, min_age: Duration) -> Bool {
   var written: Moment? = none
   for at, listing in listings {
-    own = listing.filter(one => one.number == number and one.file.role == :spool)
+    own = listing.filter(one => one.number == number)
     earliest = own.map(one => one.file.date()).min() else continue
     date = written else earliest
-    if today + 10s * at - date >= min_age { return true }
+    if holds(listing, number, :spool) and today + 10s * at - date >= min_age { return true }
     written = date
   }
 
