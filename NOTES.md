@@ -1,8 +1,7 @@
 # Notes
 
 ## Open questions
-- **With `--older-than`, do the report's notes look at young mail too?** We assume so, since the ticket doesn't leave it out of them. Otherwise a spool whose fresh mail is seen leaving would be told that "every listing had the same messages".
-- **Does a message that comes of age keep its place in line?** We assume so: it's an arrival in the counts, but who is older is decided as without `--older-than`. Otherwise it could be said to overtake mail that reached the spool after it.
+- **Should an older file that turns up later make a message older?** If a fresh `failed/17.eml` is listed first, and a three-hour-old `17.eml` then reaches the spool, the message is young. We assume that "later files don't change it" decides this, and that "no newer file makes a message younger" is about a date that it already has.
 
 ## Rules that must always hold
 1. The survey never opens, claims or changes a message.
@@ -41,7 +40,7 @@ The spool:
 - An order is named if it fits at least 80% of the pairs, and is more than three standard deviations from chance. If a second fits within two points of it, both are named.
 - Order is judged by when each message first departs or is retried. Messages that never moved only count if the others don't settle it, and the report then says so.
 - Alphabetical means by the bytes of the file's name as it was first seen, without its folder.
-- A message's date is the earliest modification time among its files in the first listing that has it. Later files don't change it, even older ones. If that date is over a minute ahead, its age is unknown, and it's no evidence of order.
+- A message's date is the earliest modification time among its files in the first listing that has it, in the spool or in a sent or failed folder. Later files don't change it, even older ones. If that date is over a minute ahead, its age is unknown, and it's no evidence of order.
 - Hard links with unrelated names, and the files that are named like any of them, all get the earliest of their dates, even where they're counted as several messages. Names are taken for hard links if they're there throughout a listing.
 - A message is older if an earlier listing had it in the spool, or else if its date is earlier.
 - A message is passed over if younger ones departed in at least two intervals. The most overtaken are named first.
@@ -52,7 +51,7 @@ Sent and failed mail:
 - Sent and failed folders are listed like the spool's, with the same failures, but what they hold is never waiting. A named folder is read even if it's hidden or ignored, and patterns are matched from it down. Where named folders nest, the innermost decides. One folder that's named as two kinds is a wrong command line.
 - A message is recognized there as a retry is, even by a name that's gone before it can be looked up. At the last listing it's the first that fits of waiting, failed, sent and untraced.
 - One that's moved straight there is never untraced. If it moves during a listing that has already seen it in the spool, it's still waiting in that listing.
-- One that returns to the spool has waited all along. One that's put there without having been seen waiting is an arrival.
+- One that returns to the spool has waited all along. One that's put there without having been seen waiting is an arrival, and keeps its date.
 - "Never seen waiting" is mail that reached those folders after the first listing and was never listed in the spool, or that left the spool too young to be counted. It stays out of the table, the rates, the service order and the overtaking.
 - If the queue fell by no more than its failed departures, the headline says so and gives no finishing time, even if the queue is empty.
 - Rates are timed by the spool's part of each listing. Of the report's notes, only the one on fast-changing names looks at sent and failed folders.
@@ -65,8 +64,9 @@ Sent and failed mail:
 `--older-than TIME`:
 - Mail in the spool that's younger than TIME is left out of the counts, the rates, the service order, the overtaking and `--find`. Exactly TIME is old enough, and so is an unknown age.
 - Age is judged as each listing begins on the spool, so a slow listing counts nothing early. It's the time since the message's date, or since the end of the listing that first had it in the spool, if that's longer. No retry makes a message younger, and once it's counted it stays so, even if the clock is set back.
-- A message that comes of age is an arrival at that listing, even one that missed it, if it comes back. Retries up to that listing aren't counted, nor is being overtaken before it.
+- A message that comes of age is an arrival at that listing, even one that missed it, if it comes back. Retries up to that listing aren't counted, nor is being overtaken before it. It keeps its place in line: who is older is decided as without `--older-than`.
 - One that's too young at the last listing that has it is no departure. If it's then sent or failed, it was never seen waiting, and `--find` shows it, as it does one that was cleared out of those folders. If it just vanished, it's not found.
 - A young message that's still in the spool is neither sent nor failed, even if those folders have a copy.
 - The names that have to bear out a fall are those of the mail that's counted, and any that were gone before they could be looked up.
+- The report's notes look at young mail too.
 - The report begins with `Only mail at least 15m 0s old is counted.`, with TIME shown like its other times. `--find` prints no such line.

@@ -101,7 +101,7 @@ A file is a message that was seen before if either of these holds:
 - A message that comes and goes between two listings is never seen, so the rates are lower bounds. With a newest-first mailer that can be most of the traffic. The time to empty uses the net change, which is unaffected.
 - A retry that both changes the file and gives it an unrelated name looks like a departure and an arrival. With `--older-than` that arrival is young, so the late mail seems to fall.
 - Two messages whose names differ only by retry marks are counted as one, unless both were listed before their names came to match.
-- Names are taken never to be reused. A new message with the name of one in a sent or failed folder is that message, and has failed for as long as the failed file stays.
+- Names are taken never to be reused. A new message with the name of one in a sent or failed folder is that message, is as old as it, and has failed for as long as the failed file stays.
 - A mark that's given with `--retry-mark` has to follow the extension, so with `#`, `17#1.eml` doesn't match `17.eml`.
 - A message that's out of sight throughout the last listing looks departed. That includes one that's been given a hidden or ignored name.
 - Finished mail that's cleared away before the last listing is untraced. If it was never seen waiting, it's in no count.
@@ -109,7 +109,7 @@ A file is a message that was seen before if either of these holds:
 - A draft is a message unless it's ignored. If a listing catches one that then replaces a waiting message, that message looks departed.
 - A listing counts every message that it saw while it ran, so a slow one counts too many. If a fall in the count could be due to that, the report calls it unclear, and gives no time to empty. After a slow first listing, a time that is given can be as little as half the true one.
 - A message that's renamed many times a second can be missed, and look like an arrival or a departure. The report has a note if it sees names change that fast.
-- Age comes from a file's modification time when it's first seen, so a message that was rewritten before the survey, or during its first listing, looks younger than it is. **If the mailer rewrites or touches a message at each retry, `--older-than` can leave out mail that's late.**
+- A message's date is the earliest modification time among its files, in any folder, in the first listing that has it. So one that was rewritten before then, with no older file left, looks younger than it is. **If the mailer rewrites or touches a message at each retry, `--older-than` can leave out mail that's late.**
 - A name that's gone before it can be looked up may be late mail's, so very busy fresh mail can make a small fall in the late mail unclear.
 
 A listing of a million messages took about 4 seconds, and a survey of them about 800 MB. Sent and failed folders are listed in full too: with a million more there, a listing took about 9 seconds, and the survey 1.6 GB.
@@ -117,8 +117,6 @@ A listing of a million messages took about 4 seconds, and a survey of them about
 ## What's proved, and what's tested
 
 The proofs hold for any listings. They begin with the files that a listing found, and end with the numbers that the report is given. They trust each file's name and metadata, the removal of retry marks, and the survey's own timing and count of names. They don't say that the program never panics.
-
-**That a message gets the right date isn't proved.** It's proved to keep the date of one of the files that it was first listed with in the spool, but that needn't be its oldest. So a fresh marker or working copy beside a late message can make it look young, and so can copying it back from a failed folder. `--older-than` then leaves it out, and the wrong messages can be called passed over. REVIEWS.md has examples.
 
 Below, a name *matches* another if they're the same apart from retry marks.
 
@@ -128,6 +126,12 @@ Proved of the counts:
 - Without `--older-than`, every file that's listed in the spool belongs to a message that's counted as waiting.
 - With `--older-than TIME`, a waiting message is counted from the first listing at which it's TIME old, by its date or by how long it's been watched. One that's dated over a minute ahead has an unknown age, and is counted at once.
 - Until then it's followed like any other, but the rules here don't count it: it isn't waiting, arriving, departing or retried, and it neither overtakes nor is overtaken.
+
+Proved of a message's date:
+
+- When it's first listed in the spool, it gets the earliest date among its files there. A file that's dated over a minute ahead has none.
+- Its sent and failed files in that listing can only move that back, and do so if they're earlier. But if an earlier listing had found it sent or failed, it has the date that it had then.
+- After that listing, no file changes its date.
 
 Proved of following a message in the spool:
 
@@ -152,7 +156,7 @@ Proved of sent and failed mail:
 - Every departure is exactly one of sent, failed and untraced.
 - A message is called sent only if the last listing found its file in a sent folder, or a matching name there that was gone before it could be looked up.
 - It's never called sent if that listing found a file of its in the spool or a failed folder, nor untraced if it found one anywhere. With a file in the spool, it's waiting.
-- Adding a listing's sent and failed files changes no message's arrival, departure, retries or age.
+- Adding a listing's sent and failed files changes no message's first listing, departure or retries.
 
 Proved of overtaking:
 
@@ -172,9 +176,9 @@ Only tested:
 - Counting the names, so that a level queue gets no finishing time even if the mailer acts during a listing.
 - Which kind of folder a file is in, where named folders nest, and that a message that moves straight to a sent or failed folder during a listing is found.
 - Which message a new file in those folders belongs to, which ones were never seen waiting or were put back, and the path that each is shown under. The states and counts are compared with a model mailer's own records.
+- That the steps which date a message add up to the rule, in any order of the folders, and that hard links under unrelated names share the earliest date.
 - `--find`, and its answers.
 - Leaving young mail out of the service order, the count of names, `--find` and the retries shown for one message, and counting it as never seen waiting.
-- That the answers without `--older-than` are the same as before it was added.
 - Removing retry marks, and choosing a match where several files or messages have matching names.
 - Timing the listings, which the rates and the finishing time depend on, and the rates themselves.
 - The service order, against a model that compares every pair, and at the edge of each threshold.

@@ -30,6 +30,28 @@ fn backdate(edit messages: List<Message>, owners: Owners, files: [File], now: Si
   }
 }
 
+// Has the latest listing's arrivals take the dates of their files among these, if they're earlier.
+pub fn History.backdate(edit self, files: [File], ended: Moment) {
+  require @listings >= 1
+  claim @is_redated(old self)
+  claim every index, before in old @messages {
+    before.first != @listings - 1 or @is_dated_by(index, before.written, files, ended)
+  }
+
+  backdate(edit @messages, @owners, files, @listings - 1, ended)
+}
+
+// Gives one of the latest listing's arrivals the date that it had before it reached the spool.
+pub fn History.restore_date(edit self, index: Size, written: Moment?) {
+  require index < @messages.size, @messages[index].first == @listings - 1
+  claim @is_redated(old self)
+  claim every at, before in old @messages {
+    @messages[at].written == if at == index { written } else { before.written }
+  }
+
+  @messages[index].written = written
+}
+
 // Has the latest listing's arrivals take these dates for their files, where they're earlier.
 pub fn History.share_dates(edit self, dates: Map<Fingerprint, Moment>, ended: Moment) {
   require @listings >= 1
@@ -49,6 +71,17 @@ pub spec fn History.is_redated(self, before: History) -> Bool {
   @listings == before.listings
     and identical(@owners, before.owners)
     and has_only_dated(@messages, before.messages, @listings - 1)
+}
+
+pub spec fn History.is_dated_by(
+  self,
+  index: Int,
+  had: Moment?,
+  files: [File],
+  ended: Moment,
+) -> Bool {
+  0 <= index < @messages.size
+    and is_earliest(@messages[index].written, had, index, @owners, files, ended)
 }
 
 spec fn has_only_dated(after: [Message], before: [Message], now: Int) -> Bool {

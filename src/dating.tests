@@ -41,12 +41,19 @@ fn Scene.entries(self) -> List<Entry> {
   @first.filter(entry => @first.first_where(one => one.name == entry.name) == entry)
 }
 
-// A message that's also listed under another stem would give up a name that's written over.
 fn Scene.written_later(self) -> Map<Name, Hours> {
-  Map.of_pairs(@later.filter(((name, _)) => {
-    own = message_of(name.stem, @entries())
-    own.all(one => one.name.stem == name.stem) or own.all(one => one.name != name)
-  }))
+  Map.of_pairs(@later.filter(((name, _)) => not @would_split(name)))
+}
+
+// Whether a later file of this name could be taken for a new message, though a known one has had
+// its stem. That takes a message with a second stem, under which it stays or comes back.
+fn Scene.would_split(self, name: Name) -> Bool {
+  own = message_of(name.stem, @entries()).map(entry => entry.name)
+  other_stems = own.map(one => one.stem).filter(stem => stem != name.stem)
+  if own.has(name) { return not other_stems.is_empty() }
+  waiting = own.filter(one => one.folder.role == :spool)
+  waiting.all(one => one.stem != name.stem)
+    and (waiting + @later.map(one => one.0)).any(one => other_stems.has(one.stem))
 }
 
 fn write_aged(path: Path, hours: Hours, start: Moment) {

@@ -8,15 +8,11 @@ fn books_of(listings: [List<File>], older_than: Duration? = none) -> Books {
   var books = Books {}
   for at, files in listings {
     waiting = files.filter(one => one.role == :spool)
+    finished = files.filter(one => one.role != :spool)
     books.seen.record(waiting, today)
+    books.ledger.record(edit books.seen, waiting, finished, Map(), today)
+    books.ledger.date_arrivals(edit books.seen, finished, today)
     if older_than is some(min_age) { books.seen.leave_out_young(min_age, timings_of(at + 1)) }
-    books.ledger.record(
-      edit books.seen,
-      waiting,
-      files.filter(one => one.role != :spool),
-      Map(),
-      today,
-    )
   }
 
   books
@@ -111,6 +107,24 @@ test "failed mail that's put back is an arrival, and is then no longer unseen" {
   expect stories(start + [[back]]) == ["{back.name} 2-2 waiting"]
   expect unseen(start + [[back, parked]]) == "0 sent, 0 failed: "
   expect unseen(start + [[back], [again]]) == "0 sent, 0 failed: failed/{back.name}"
+}
+
+test "mail that's put back has the date of the first listing that had it, even if that's unknown" {
+  (parked, written): (Int, Moment?) = each((20, Moment.from_seconds(20)), (1 << 40, none))
+  listings: List<List<File>> = [
+    [failed("a", 1, parked)],
+    [sent("a", 2, 5)],
+    [file("a", 3, each(10, 30))],
+  ]
+  expect books_of(listings).seen.messages[0].written == written
+}
+
+test "an arrival that's two finished messages is dated by the one that was listed first" {
+  back: List<File> = [file("a", 4, 40), file("b", 4, 40)]
+  (a, b) = (failed("a", 1, 20), failed("b", 2, 10))
+  (before, written): (List<List<File>>, Int) =
+    each(([[a], [b]], 20), ([[a, b]], 10), ([[b, a]], 10))
+  expect books_of(before + [back]).seen.messages[0].written == Moment.from_seconds(written)
 }
 
 test "a message that's copied back and sent has failed while its old file stays" {

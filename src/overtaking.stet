@@ -8,7 +8,7 @@ const min_intervals = 2
 pub data PassedOver { message: Message, intervals: Int, overtakers: Int }
 
 // Orders messages by the listing that first had them, and then by their dates.
-type Seniority = (Int, Int)
+pub type Seniority = (Int, Int)
 
 // Two messages of one listing can only be compared if both have a date.
 spec fn is_younger(one: Message, than: Message) -> Bool {
@@ -144,6 +144,6 @@ fn at_oldest(message: Message) -> Seniority {
   (message.first, message.written?.micros() else Int.min_value())
 }
 
-fn at_youngest(message: Message) -> Seniority {
+pub fn at_youngest(message: Message) -> Seniority {
   (message.first, message.written?.micros() else Int.max_value())
 }

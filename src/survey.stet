@@ -81,10 +81,18 @@ fn Survey.record(edit self, listing: Listing) {
   claim @seen.listings == old @seen.listings + 1
   claim every file in listing.spool.found { @seen.is_in_latest(file) }
 
+  // Later files never change a message's date.
+  claim every index, before in old @seen.messages {
+    index < @seen.messages.size and @seen.messages[index].written == before.written
+  }
+
   Listing { spool, finished, timing } = listing
   record_spool(edit @seen, spool, @ended)
   @ledger.record(edit @seen, spool.found, finished.found, finished.glimpses, @ended)
-  @seen.share_dates(hard_links.shared_dates(listing, hard_links.find(listing)), @ended)
+  linked = hard_links.shared_dates(listing, hard_links.find(listing))
+  @seen.share_dates(linked, @ended)
+  @ledger.share_dates(linked, @ended)
+  @ledger.date_arrivals(edit @seen, finished.found, @ended)
   @timings.push(timing)
   if @older_than is some(min_age) { @seen.leave_out_young(min_age, @timings) }
 }
