@@ -976,3 +976,41 @@ test "a copy takes its age from sent or failed mail, unless names are per folder
     expect answers_for(options, ["other/order-17.eml"]) == "failed/order-17.eml: failed\n"
   })
 }
+
+test "a named subfolder's mail isn't ignored for its parent's sake" with scenarios {
+  folders = each("spool spool/hold", "spool/hold spool")
+  with_tool(() => {
+    output = answers_for("-x hold/* --find order {folders}", [
+      "spool/hold/order-17.eml", "spool/order-18.eml",
+    ])
+    expect output == """
+      spool/hold/order-17.eml: waiting, under 1m old, retries seen: 0
+      spool/order-18.eml: waiting, under 1m old, retries seen: 0
+
+      """
+  })
+}
+
+test "a pattern that begins with a slash applies at the top of each named folder" with scenarios {
+  folders = each("spool spool/new", "spool/new spool")
+  with_tool(() => {
+    output = answers_for("-x /order* --find order {folders}", [
+      "spool/order-1.eml", "spool/new/order-2.eml", "spool/cur/order-3.eml",
+      "spool/new/deep/order-4.eml",
+    ])
+    expect output == """
+      spool/cur/order-3.eml: waiting, under 1m old, retries seen: 0
+      spool/new/deep/order-4.eml: waiting, under 1m old, retries seen: 0
+
+      """
+  })
+}
+
+test "patterns begin at a named subfolder, however it's spelled" with scenarios {
+  with_tool(() => {
+    output = answers_for("-x /order* --find 2 --find 3 ./spool/new spool", [
+      "spool/new/order-2.eml", "spool/cur/order-3.eml",
+    ])
+    expect output == "2: not found\nspool/cur/order-3.eml: waiting, under 1m old, retries seen: 0\n"
+  })
+}
