@@ -219,3 +219,58 @@ test "messages that move into and out of the spool during a listing are all foun
     })
   })
 }
+
+const tree: List<Text> = ["spool", "spool/hold", "spool/hold/deep", "spool/hold/deep/hold"]
+
+const sample_patterns: List<Text> = [
+  "hold/*", "hold/", "/order*", "/deep", "*/order*", "deep/*/", "*-2",
+]
+
+type Depth = Int where 0 <= it < 4
+type PatternIndex = Int where 0 <= it < 7
+type Spelling = plain | dotted | slashed | linked
+
+fn spelled(depth: Depth, spelling: Spelling) -> Path {
+  match spelling {
+    :plain => system.any_path(tree[depth])
+    :dotted => system.any_path("./{tree[depth]}")
+    :slashed => system.any_path("{tree[depth]}/")
+    :linked => "./link-{depth}"
+  }
+}
+
+// The ticket's rule, for the file at this depth, if `top` is the innermost named folder above it.
+fn is_left_out(depth: Depth, top: Depth, ignored: [GitPattern]) -> Bool {
+  folders = tree[top + 1..depth + 1].map(folder => (copy folder, true))
+  (folders + [("{tree[depth]}/order-{depth}", false)]).any(((path, is_folder)) => {
+    ignored.any(pattern => pattern.matches(path[tree[top].size + 1..], is_folder))
+  })
+}
+
+test "patterns are matched from the innermost named folder, in any order and spelling" (
+  named: [(Depth, Spelling); 3],
+  odd_one: (Depth, Role),  // The other folders are the spool's.
+  chosen: [PatternIndex; 2],
+) {
+  var roles = [Role.spool; 4]
+  roles[odd_one.0] = odd_one.1
+  for depth, folder in tree {
+    Fs.write_file("{folder}/order-{depth}", "mail")
+    file_details.make_symlink(spelled(depth, :plain), spelled(depth, :linked))
+  }
+
+  var paths = List.filled(3, List<Path>())
+  for (depth, spelling) in named { paths[Int(roles[depth])].push(spelled(depth, spelling)) }
+  ignored =
+    chosen.map(at => GitPattern.parse(sample_patterns[at]) else panic("the pattern is valid"))
+  listing = Spool(paths[0], ignored, Naming {}, paths[1], paths[2]).list()
+
+  var expected = Set<Text>()
+  for depth in 0..tree.size {
+    top = named.map(one => one.0).filter(above => above <= depth).max() else continue
+    if not is_left_out(depth, top, ignored) { expected.add("{roles[top]} order-{depth}") }
+  }
+
+  found = listing.spool.found + listing.finished.found
+  expect Set.of(found.map(file => "{file.role} {file.name}")) == expected
+}
