@@ -15,7 +15,7 @@
 9. With `--older-than TIME`, no message is counted as waiting before it's TIME old, unless its age is unknown.
 10. Without `--older-than`, no message is left out for its age.
 11. No newer file, in any folder, makes a message younger.
-12. The order of the folders on the command line never changes a message's age.
+12. The order of the folders on the command line never changes what's ignored, or a message's age.
 
 ## Other rules
 The owner has settled these as limits:
@@ -48,7 +48,7 @@ The spool:
 - A finishing time is marked as possibly chance if the fall is within two standard deviations of what the arrivals would cause in a level queue.
 
 Sent and failed mail:
-- Sent and failed folders are listed like the spool's, with the same failures, but what they hold is never waiting. A named folder is read even if it's hidden or ignored, and patterns are matched from it down. Where named folders nest, the innermost decides. One folder that's named as two kinds is a wrong command line.
+- Sent and failed folders are listed like the spool's, with the same failures, but what they hold is never waiting. A named folder is read even if it's hidden or ignored. Where named folders nest, the innermost decides the kind. One folder that's named as two kinds is a wrong command line.
 - A message is recognized there as a retry is, even by a name that's gone before it can be looked up. At the last listing it's the first that fits of waiting, failed, sent and untraced.
 - One that's moved straight there is never untraced. If it moves during a listing that has already seen it in the spool, it's still waiting in that listing.
 - One that returns to the spool has waited all along. One that's put there without having been seen waiting is an arrival, and keeps its date.

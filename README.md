@@ -48,7 +48,7 @@ Name one or more folders. Together with their subfolders, they're one queue.
 | `-n`, `--listings N` | How many listings to take. The default is 7. |
 | `-i`, `--interval TIME` | How long to wait between them. The default is 5s. |
 | `--top N` | How many passed-over messages to name, and how many failed ones. The default is 10. |
-| `-x`, `--ignore PATTERN` | Leave out what matches, as in .gitignore. Use it for drafts, locks and lost+found. May be repeated. |
+| `-x`, `--ignore PATTERN` | Leave out what matches, as in .gitignore, from the innermost named folder down. Use it for drafts, locks and lost+found. May be repeated. |
 | `--retry-mark TEXT` | In a name, this text and all after it may change on a retry. May be repeated. |
 | `--names-per-folder` | Files of one name in different folders are different messages. |
 
@@ -174,7 +174,7 @@ Only tested:
 
 - Finding every file, even while the folders change, and stopping if a named folder vanishes or is replaced.
 - Counting the names, so that a level queue gets no finishing time even if the mailer acts during a listing.
-- Which kind of folder a file is in, where named folders nest, and that a message that moves straight to a sent or failed folder during a listing is found.
+- Which kind of folder a file is in and whether it's ignored, where named folders nest, and that a message that moves straight to a sent or failed folder during a listing is found.
 - Which message a new file in those folders belongs to, which ones were never seen waiting or were put back, and the path that each is shown under. The states and counts are compared with a model mailer's own records.
 - That the steps which date a message add up to the rule, in any order of the folders, and that hard links under unrelated names share the earliest date.
 - `--find`, and its answers.

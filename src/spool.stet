@@ -142,11 +142,11 @@ fn Spool.sweep(self, root: Root, edit progress: Progress) {
     fail io.error(root.path, :changed)
   }
 
-  var pending = @read_folder(top, "", root.role, edit progress)
-  while pending.pop() is some(path) {
+  var pending = @read_folder(top, Prefix {}, root.role, edit progress)
+  while pending.pop() is some(prefix) {
     below = @read_folder(
-      top.subfolder(path),
-      "{path}/",
+      top.subfolder(prefix.from_root.trim_suffix("/")),
+      prefix,
       root.role,
       edit progress,
     ) catch io.Error { reason: :missing, .. } {
@@ -157,15 +157,19 @@ fn Spool.sweep(self, root: Root, edit progress: Progress) {
   }
 }
 
-// Adds the folder's messages, and returns its subfolders. `prefix` is its path from the root.
+// What comes before a folder's names, in their paths from the root that's being swept, and in those
+// from the innermost named folder, which are what patterns match.
+data Prefix { from_root: Text = "", from_named: Text = "" }
+
+// Adds the folder's messages, and returns its subfolders.
 fn Spool.read_folder(
   self,
   folder: io.Folder,
-  prefix: Str,
+  prefix: Prefix,
   role: Role,
   edit progress: Progress,
-) -> List<Text> {
-  var subfolders = List<Text>()
+) -> List<Prefix> {
+  var subfolders = List<Prefix>()
   place = folder.name.trim_suffix("/")
   var done = progress.done_names.swap_remove(place) else Map(), tally = Sweep {}
   for name in folder.list_names() {
@@ -175,7 +179,7 @@ fn Spool.read_folder(
       continue
     }
 
-    path = "{prefix}{name}"
+    path = "{prefix.from_named}{name}"
     stat = folder.stat(name) else {
       if not @ignores(path, is_folder: false) {
         tally.gone += 1
@@ -193,7 +197,14 @@ fn Spool.read_folder(
 
     is_ignored = @ignores(path, stat.kind is :folder)
     if stat.kind is :folder and not is_ignored {
-      if not @is_listed_apart(stat, role) { subfolders.push(path) }
+      if not @is_listed_apart(stat, role) {
+        is_named = @roles.has((stat.device, stat.inode))
+        subfolders.push(Prefix {
+          from_root: "{prefix.from_root}{name}/",
+          from_named: if is_named { "" } else { "{path}/" },
+        })
+      }
+
       continue
     }
 
