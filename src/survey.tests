@@ -145,6 +145,19 @@ test "a level queue never gets a finishing time" (turns: [Turn; 16], listings: L
   expect not has_finishing_time(survey_with(turns.map(turn => copy turn[..]), listings))
 }
 
+fn has_guessed(taken: Survey) -> Bool { report.render(taken, 1).contains("an unrelated name") }
+
+test "a rename in the middle of a listing gets a note, unless it's a retry" (
+  moment: Slot,
+  slot: Slot,
+) {
+  action = each(Action.move(slot), Action.retry(slot), Action.rewrite(slot))
+
+  // At the first read, the old name is gone before it's looked up, so there's nothing to follow.
+  taken = survey_with(List.filled(moment, List<Action>()) + times(1, action), 3)
+  expect has_guessed(taken) == (action is :move(_) and moment > 0)
+}
+
 // Half of the messages are late, and are only ever renamed. The others are fresh, and come and go.
 fn spares_late_mail(action: Action) -> Action {
   match action {
