@@ -16,6 +16,7 @@
 10. Without `--older-than`, no message is left out for its age.
 11. No newer file, in any folder, makes a message younger.
 12. The order of the folders on the command line never changes what's ignored, or a message's age.
+13. No message is followed to a name that differs by more than its folder and retry marks without a note.
 
 ## Other rules
 The owner has settled these as limits:
@@ -33,6 +34,7 @@ The spool:
 - A rewritten file is matched against the names that a message had when it was last listed, and the one that it was last shown under in the spool, but not against older ones.
 - Any move, rename or change of a waiting file counts as a retry, even a move to a working folder. At most one is counted for a message in an interval.
 - A message that has several files or names at once is shown under the one that was listed last, and only a change to that one is a retry.
+- The note on unrelated names counts each message once, and gives the first such rename that was seen. A new hard link to a known file counts, but those that a file had throughout its first listing don't.
 - A message that goes missing and comes back counts as waiting all along, and as retried when it returns.
 - A name that's gone before it can be looked up still keeps a known message waiting: the last one that had that name, apart from retry marks. It's never an arrival.
 - A retry counter has at most three digits. A mark that's joined by `-` or `_` is only removed if a digit comes before it, so `order-retry-17` keeps its number.
@@ -54,12 +56,12 @@ Sent and failed mail:
 - One that returns to the spool has waited all along. One that's put there without having been seen waiting is an arrival, and keeps its date.
 - "Never seen waiting" is mail that reached those folders after the first listing and was never listed in the spool, or that left the spool too young to be counted. It stays out of the table, the rates, the service order and the overtaking.
 - If the queue fell by no more than its failed departures, the headline says so and gives no finishing time, even if the queue is empty.
-- Rates are timed by the spool's part of each listing. Of the report's notes, only the one on fast-changing names looks at sent and failed folders.
+- Rates are timed by the spool's part of each listing. Of the report's notes, only those on unrelated and on fast-changing names look at sent and failed folders.
 
 `--find`:
 - It finds each message that was ever listed under a name containing TEXT, leaving out the name's folders and retry marks. TEXT is taken as it is, so one with a retry mark in it finds nothing. Case matters, and a digit at either end mustn't touch another digit.
 - An answer shows the file that decided the message's state, or the last listed if several did. An untraced message is shown under the file that last decided it.
-- Like the report, answers are printed after a survey that's cut short, if it finished two listings.
+- Like the report, answers and notes are printed after a survey that's cut short, if it finished two listings.
 
 `--older-than TIME`:
 - Mail in the spool that's younger than TIME is left out of the counts, the rates, the service order, the overtaking and `--find`. Exactly TIME is old enough, and so is an unknown age.

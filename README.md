@@ -75,7 +75,7 @@ The second line is mail that reached those folders after the first listing witho
     spool/order-17.eml.retry3: waiting, 1h 2m old, retries seen: 3, passed over
     spool/order-20.eml: untraced
 
-It looks at every name that a message was listed under, without folders and retry marks. Case matters, and 17 doesn't find order-170.eml.
+It looks at every name that a message was listed under, without folders and retry marks. Case matters, and 17 doesn't find order-170.eml. The report's notes go to standard error, and change neither the answers nor the exit code.
 
 ## Only the late mail
 
@@ -99,6 +99,7 @@ A file is a message that was seen before if either of these holds:
 ## What listings can't show
 
 - A message that comes and goes between two listings is never seen, so the rates are lower bounds. With a newest-first mailer that can be most of the traffic. The time to empty uses the net change, which is unaffected.
+- **Two different messages of the same size and date can be taken for one that was renamed, so a lost order can be called sent.** A disk such as ext4 gives a removed file's inode to the next file, and `cp -p` keeps a batch's dates. The match stands, but whenever messages are followed to a name that differs by more than its folder and retry marks, a note counts them, and gives one's old and new paths.
 - A retry that both changes the file and gives it an unrelated name looks like a departure and an arrival. With `--older-than` that arrival is young, so the late mail seems to fall.
 - Two messages whose names differ only by retry marks are counted as one, unless both were listed before their names came to match.
 - Names are taken never to be reused. A new message with the name of one in a sent or failed folder is that message, is as old as it, and has failed for as long as the failed file stays.
@@ -182,6 +183,7 @@ Only tested:
 - Removing retry marks, and choosing a match where several files or messages have matching names.
 - Timing the listings, which the rates and the finishing time depend on, and the rates themselves.
 - The service order, against a model that compares every pair, and at the edge of each threshold.
+- Which messages were followed to an unrelated name, against a model mailer's own records.
 - The printed report, with its notes and its warning that a fall may be chance.
 
 One test renames messages under the built program as it runs, and checks with inotify that none is opened. Another moves them to sent and failed folders, and checks that none is untraced. A third delivers only the fresh mail, and checks that the late mail stays level. Those tests need Python 3.

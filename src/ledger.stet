@@ -1,5 +1,5 @@
 // Keeps track of what became of each message.
-import ./history { History }
+import ./history { History, Message }
 import ./listing { File, Fingerprint, Glimpses, Role }
 import ./overtaking { at_youngest }
 
@@ -159,7 +159,7 @@ spec fn Ledger.state_of(self, seen: History, file: File) -> State? {
 }
 
 // The message that a file belongs to, if it was ever listed.
-fn Ledger.owner(self, seen: History, fingerprint: Fingerprint) -> Mail? {
+pub fn Ledger.owner(self, seen: History, fingerprint: Fingerprint) -> Mail? {
   if seen.owner(fingerprint) is some(index) { return :queued(index) }
   other = try @others.owner(fingerprint)
   if @requeued.get(other) is some(index) { :queued(index) } else { :other(other) }
@@ -167,6 +167,13 @@ fn Ledger.owner(self, seen: History, fingerprint: Fingerprint) -> Mail? {
 
 pub fn Ledger.owner_of(self, seen: History, listed: Fingerprint) -> Mail {
   @owner(seen, listed) else panic("every listed file has a message")
+}
+
+pub fn Ledger.message(self, seen: History, mail: Mail) -> read Message {
+  match mail {
+    :queued(index) => seen.messages[index]
+    :other(index) => @others.messages[index]
+  }
 }
 
 // A name that was gone before it could be looked up stands for a file of the message that has its

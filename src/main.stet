@@ -61,6 +61,17 @@ fn open_spool(options: Options) -> Spool {
   )
 }
 
+fn print_findings(taken: Survey, top: Int) {
+  if taken.searches.is_empty() {
+    Console.print(report.render(taken, top).trim_suffix("\n"))
+    return
+  }
+
+  Console.print(report.answers(taken).trim_suffix("\n"))
+  notes = report.cautions(taken)
+  if not notes.is_empty() { io.print_error(notes.join("\n").trim_suffix("\n")) }
+}
+
 // A survey that's cut short still reports on the listings that it finished.
 fn run(options: Options) -> u8 {
   folders = open_spool(options) catch e {
@@ -85,16 +96,7 @@ fn run(options: Options) -> u8 {
   }
 
   finished = taken.seen.listings
-  if finished >= 2 {
-    text = if options.sought.is_empty() {
-      report.render(taken, options.top)
-    } else {
-      report.answers(taken)
-    }
-
-    Console.print(text.trim_suffix("\n"))
-  }
-
+  if finished >= 2 { print_findings(taken, options.top) }
   if finished == options.listings { return 0 }
   io.report(1, "spool-survey: stopped after {finished} of {options.listings} listings")
 }

@@ -221,8 +221,18 @@ fn answer(mail: Mail, taken: Survey, overtaken: Set<Fingerprint>) -> Text {
 }
 
 // Points out signs that the numbers above may mislead. Young mail is as good a sign as any.
-fn cautions(taken: Survey) -> List<Text> {
+pub fn cautions(taken: Survey) -> List<Text> {
   var notes = List<Text>()
+  if taken.guesses.first is some(rename) {
+    count = taken.guesses.count(taken.seen, taken.ledger).with_noun("message was", "messages were")
+    paths = printf.replace_control_chars("{rename.old_path} to {rename.new_path}")
+    notes.push("""
+      Note: {count} followed to an unrelated name, such as {paths}.
+      The old and new names may be different messages of the same size and date.
+
+      """)
+  }
+
   if taken.extra_files > 0 {
     notes.push("""
       Note: {taken.extra_files.with_noun("file was", "files were")} taken to be the same message as another file.

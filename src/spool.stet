@@ -50,6 +50,17 @@ pub fn Spool.has_finished_folders(self) -> Bool { not @finished_roots.is_empty()
 
 pub data Listing { spool: Snapshot, finished: Snapshot, timing: Timing }
 
+// All of the files, in the order that they were seen.
+pub fn Listing.sightings(self) -> List<read File> {
+  var files = List<read File>()
+  early = @finished.first_sweep_size
+  for part in [@finished.found[..early], @spool.found[..], @finished.found[early..]] {
+    for file in part { files.push(file) }
+  }
+
+  files
+}
+
 pub data Snapshot {
   found: List<File> = [],
   first_sweep_size: Size = 0,  // How many of those the first sweep found.

@@ -1,6 +1,7 @@
 // Takes the listings, and keeps what they showed.
 import system { FileTime }
 import tasks
+import ./guesses { Guesses }
 import ./hard_links
 import ./history { History }
 import ./ledger { Ledger }
@@ -11,6 +12,7 @@ import ./spool { Listing, Snapshot, Spool }
 pub type Survey {
   pub readonly seen: History = History(),
   pub readonly ledger: Ledger = Ledger(),
+  pub readonly guesses: Guesses = Guesses(),
   pub readonly searches: List<Search>,
   pub readonly older_than: Duration?,  // Younger mail in the spool is followed, but not counted.
   pub readonly has_finished_folders: Bool = false,
@@ -87,11 +89,13 @@ fn Survey.record(edit self, listing: Listing) {
   }
 
   Listing { spool, finished, timing } = listing
+  links = hard_links.find(listing)
+  @guesses.look_through(listing, links, @seen, @ledger)
   record_spool(edit @seen, spool, @ended)
   @ledger.record(edit @seen, spool.found, finished.found, finished.glimpses, @ended)
-  linked = hard_links.shared_dates(listing, hard_links.find(listing))
-  @seen.share_dates(linked, @ended)
-  @ledger.share_dates(linked, @ended)
+  dates = hard_links.shared_dates(listing, links)
+  @seen.share_dates(dates, @ended)
+  @ledger.share_dates(dates, @ended)
   @ledger.date_arrivals(edit @seen, finished.found, @ended)
   @timings.push(timing)
   if @older_than is some(min_age) { @seen.leave_out_young(min_age, @timings) }

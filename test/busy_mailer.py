@@ -57,4 +57,5 @@ for arrived, departed, _, waiting in rows:
 assert sum(int(row[2]) for row in rows) > 0
 assert report.startswith("Not draining") and "will be empty" not in report
 assert "--names-per-folder" not in report
+assert "were followed to an unrelated name" in report
 check_only_folders_were_opened(watcher)

@@ -34,6 +34,7 @@ sent, failed = map(int, re.search(r"Departed: (\d+) sent (\d+) failed 0 untraced
 assert sent > 0 and failed > 0
 assert f"({sent + failed} seen)" in re.search(r"Departures: .*", report).group()
 assert "Never seen waiting: 0 sent 0 failed." in report
+assert "unrelated name" not in report
 assert f"Failed during the survey: {failed}." in report
 
 answers = open("answers").read().splitlines()

@@ -19,3 +19,13 @@ grep -F 'Not draining: the queue went from 4 to 4' out
 timeout 3 "$PROGRAM" -n 100000 -i 50ms spool 2> err | cat > out
 grep -F 'Not draining: the queue went from 4 to 4' out
 grep -F 'stopped after' err
+
+# With --find, a note that can't be written changes neither the answers nor the exit code.
+: > spool/new/plain.eml.sending
+"$PROGRAM" -n 2 -i 10ms --find plain spool 2> err > out
+grep -F 'Note: 1 file was taken' err
+"$PROGRAM" -n 2 -i 10ms --find plain spool 2> /dev/full > again
+cmp out again
+{ "$PROGRAM" -n 2 -i 200ms --find plain spool 2>&1 > again; echo $? > code; } | true
+cmp out again
+grep -Fx 0 code
