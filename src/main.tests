@@ -1091,3 +1091,34 @@ test "a survey with nothing to note answers quietly" with scenarios {
       """
   })
 }
+
+fn make_link(target: Path, at: Path) {
+  main_host().run_function(() => file_details.make_symlink(target, at) catch e { panic("{e}") })
+}
+
+const link_note = """
+  Note: 1 link was skipped, such as spool/new.
+  If a link leads to mail, name it as a folder.
+
+  """
+
+test "a spool whose subfolder is a link is only empty with a note" with scenarios {
+  with_tool(() => {
+    write_file("mail/order-17.eml", "mail")
+    make_link("../mail", "spool/new")
+    output = run_command("spool").stdout
+    expect output.starts_with("Empty") and output.ends_with("\n\n{link_note}")
+    expect run_command("--find 17 spool")
+      == CommandResult { exit_code: 0, stdout: "17: not found\n", stderr: link_note }
+  })
+}
+
+test "a link that's named as a folder is followed, and gets no note" with scenarios {
+  link = each("spool/new", "./spool/new/")
+  with_tool(() => {
+    write_file("mail/order-17.eml", "mail")
+    make_link("../mail", "spool/new")
+    expect answers_for("--find 17 spool {link}", [])
+      == "{link.trim_suffix("/")}/order-17.eml: waiting, under 1m old, retries seen: 0\n"
+  })
+}
