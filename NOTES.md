@@ -4,7 +4,7 @@
 - **Should an older file that turns up later make a message older?** If a fresh `failed/17.eml` is listed first, and a three-hour-old `17.eml` then reaches the spool, the message is young. We assume that "later files don't change it" decides this, and that "no newer file makes a message younger" is about a date that it already has.
 
 ## Rules that must always hold
-1. The survey never opens, claims or changes a message.
+1. The survey never opens, claims or changes a message, and follows only the links that are named as folders.
 2. Between listings, the earlier count plus the arrivals minus the departures is the later count.
 3. A recognized retry is never counted as a delivery.
 4. No finishing time is given for a queue that isn't shrinking.
@@ -29,7 +29,8 @@ The owner has settled these as limits:
 - Mail that was never seen waiting, and is cleared away before the last listing, is in no count. `--find` shows where it last was.
 
 The spool:
-- Only regular files are messages. Names that begin with a dot are left out, folders too, and no link inside the spool is followed.
+- Only regular files are messages. Names that begin with a dot are left out, folders too.
+- The note on skipped links counts each name once, wherever it leads, and gives the first path by its bytes. A link that's named as a folder isn't skipped. As in .gitignore, a pattern that ends in a slash doesn't match a link.
 - Hard links to one file are one message, and so are files whose names differ only by retry marks, unless they were already listed as different messages. An unchanged file stays with its message for the whole survey.
 - A rewritten file is matched against the names that a message had when it was last listed, and the one that it was last shown under in the spool, but not against older ones.
 - Any move, rename or change of a waiting file counts as a retry, even a move to a working folder. At most one is counted for a message in an interval.
@@ -56,7 +57,7 @@ Sent and failed mail:
 - One that returns to the spool has waited all along. One that's put there without having been seen waiting is an arrival, and keeps its date.
 - "Never seen waiting" is mail that reached those folders after the first listing and was never listed in the spool, or that left the spool too young to be counted. It stays out of the table, the rates, the service order and the overtaking.
 - If the queue fell by no more than its failed departures, the headline says so and gives no finishing time, even if the queue is empty.
-- Rates are timed by the spool's part of each listing. Of the report's notes, only those on unrelated and on fast-changing names look at sent and failed folders.
+- Rates are timed by the spool's part of each listing. Of the report's notes, only those on links, unrelated names and fast-changing names look at sent and failed folders.
 
 `--find`:
 - It finds each message that was ever listed under a name containing TEXT, leaving out the name's folders and retry marks. TEXT is taken as it is, so one with a retry mark in it finds nothing. Case matters, and a digit at either end mustn't touch another digit.

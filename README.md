@@ -104,6 +104,7 @@ A file is a message that was seen before if either of these holds:
 - Two messages whose names differ only by retry marks are counted as one, unless both were listed before their names came to match.
 - Names are taken never to be reused. A new message with the name of one in a sent or failed folder is that message, is as old as it, and has failed for as long as the failed file stays.
 - A mark that's given with `--retry-mark` has to follow the extension, so with `#`, `17#1.eml` doesn't match `17.eml`.
+- **A link is only followed if it's named as a folder, so a spool whose subfolder is a link can be "Empty".** If any listing skips links that are neither hidden nor ignored, in any kind of folder, a note counts them, and gives one's path.
 - A message that's out of sight throughout the last listing looks departed. That includes one that's been given a hidden or ignored name.
 - Finished mail that's cleared away before the last listing is untraced. If it was never seen waiting, it's in no count.
 - Mail that was sent before the survey, and is moved to a failed folder during it, isn't counted as failed during the survey.
@@ -174,6 +175,7 @@ Checked by the compiler: its only file operations are opening folders, listing n
 Only tested:
 
 - Finding every file, even while the folders change, and stopping if a named folder vanishes or is replaced.
+- Following no link that isn't named, and counting those that were skipped.
 - Counting the names, so that a level queue gets no finishing time even if the mailer acts during a listing.
 - Which kind of folder a file is in and whether it's ignored, where named folders nest, and that a message that moves straight to a sent or failed folder during a listing is found.
 - Which message a new file in those folders belongs to, which ones were never seen waiting or were put back, and the path that each is shown under. The states and counts are compared with a model mailer's own records.

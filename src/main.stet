@@ -15,6 +15,7 @@ claim never uses files except [
   io.Folder.subfolder,
   io.Folder.list_names,
   io.Folder.stat,
+  io.stat_no_follow,
 ]
 
 type Folders = List<cli.File> where it.size > 0

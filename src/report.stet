@@ -223,6 +223,15 @@ fn answer(mail: Mail, taken: Survey, overtaken: Set<Fingerprint>) -> Text {
 // Points out signs that the numbers above may mislead. Young mail is as good a sign as any.
 pub fn cautions(taken: Survey) -> List<Text> {
   var notes = List<Text>()
+  if taken.skipped_links.values().min_by(path_order) is some(path) {
+    count = taken.skipped_links.size.with_noun("link was", "links were")
+    notes.push("""
+      Note: {count} skipped, such as {printf.replace_control_chars(path)}.
+      If a link leads to mail, name it as a folder.
+
+      """)
+  }
+
   if taken.guesses.first is some(rename) {
     count = taken.guesses.count(taken.seen, taken.ledger).with_noun("message was", "messages were")
     paths = printf.replace_control_chars("{rename.old_path} to {rename.new_path}")

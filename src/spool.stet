@@ -16,6 +16,7 @@ pub type Spool {
   roots: List<Root> = [],
   finished_roots: List<Root> = [],
   roles: Map<(Int, Int), Role> = Map(),  // Each named folder's, by device and inode.
+  named_links: Set<(Int, Int)> = Set(),  // Those that the folders were named by, likewise.
   ignored: List<GitPattern>,
   naming: Naming,
 }
@@ -42,6 +43,10 @@ fn Spool.add_root(edit self, path: Path, role: Role) {
   stat = held.stat() else fail io.error(path, :missing)
   first = @roles.get_or_insert((stat.device, stat.inode), role)
   if first != role { fail Clash { folder: held.name, first, second: role } }
+  if io.stat_no_follow(path) is some(own) and own.kind is :link {
+    @named_links.add((own.device, own.inode))
+  }
+
   edit roots = if role is :spool { @roots } else { @finished_roots }
   roots.push(Root { path, role, stat, held })
 }
@@ -61,10 +66,14 @@ pub fn Listing.sightings(self) -> List<read File> {
   files
 }
 
+// Each link's path, by its folder's device and inode, and its name.
+pub type SkippedLinks = Map<(Int, Int, Text), Text>
+
 pub data Snapshot {
   found: List<File> = [],
   first_sweep_size: Size = 0,  // How many of those the first sweep found.
   glimpses: Glimpses = Map(),
+  skipped_links: SkippedLinks = Map(),
   sweeps: List<Sweep> = [],
   is_outrun: Bool = false,  // Whether even the last sweep met a name that was already gone.
   folder_times: Map<Text, FileTime> = Map(),  // When each folder's names last changed.
@@ -180,7 +189,7 @@ fn Spool.read_folder(
   role: Role,
   edit progress: Progress,
 ) -> List<Prefix> {
-  var subfolders = List<Prefix>()
+  var subfolders = List<Prefix>(), links = List<Text>()
   place = folder.name.trim_suffix("/")
   var done = progress.done_names.swap_remove(place) else Map(), tally = Sweep {}
   for name in folder.list_names() {
@@ -219,6 +228,10 @@ fn Spool.read_folder(
       continue
     }
 
+    if stat.kind is :link and not is_ignored and not @named_links.has((stat.device, stat.inode)) {
+      links.push(name)
+    }
+
     is_message = stat.kind is :file and not is_ignored
     position = progress.snapshot.found.size
     done[name] = if is_message { position } else { none }
@@ -240,6 +253,10 @@ fn Spool.read_folder(
   progress.done_names[place] = done
   own = folder.stat() else fail folder.error("", :missing)
   progress.tallies[(own.device, own.inode)] = tally
+  for name in links {
+    progress.snapshot.skipped_links[(own.device, own.inode, name)] = "{place}/{name}"
+  }
+
   if progress.snapshot.folder_times.get(place) != own.modified { progress.has_news = true }
   progress.snapshot.folder_times[place] = own.modified
   subfolders

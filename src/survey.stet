@@ -7,7 +7,7 @@ import ./history { History }
 import ./ledger { Ledger }
 import ./listing { Headcount, Timing, headcount }
 import ./search { Search }
-import ./spool { Listing, Snapshot, Spool }
+import ./spool { Listing, SkippedLinks, Snapshot, Spool }
 
 pub type Survey {
   pub readonly seen: History = History(),
@@ -22,6 +22,7 @@ pub type Survey {
   pub readonly extra_files: Int = 0,  // The most files in a listing that shared another's message.
   pub readonly have_folders_changed: Bool = false,
   pub readonly was_outrun: Bool = false,  // Whether names ever changed too fast to be looked up.
+  pub readonly skipped_links: SkippedLinks = Map(),
 }
   claim @timings.size == @seen.listings
 
@@ -58,6 +59,8 @@ pub fn Survey.run(edit self, folders: Spool, listings: Int, pause: Duration) {
     if index > 0 and snapshot.folder_times != folder_times { @have_folders_changed = true }
     folder_times = snapshot.folder_times
     if snapshot.is_outrun or finished.is_outrun { @was_outrun = true }
+    for link, path in snapshot.skipped_links { @skipped_links[link] = path }
+    for link, path in finished.skipped_links { @skipped_links[link] = path }
     @record(listing)
     @headcounts.push(@count_names(snapshot))
     for edit search in @searches {

@@ -14,6 +14,15 @@ ln -s spool linked
 
 "$PROGRAM" -n 2 -i 10ms linked > out
 grep -F 'Not draining: the queue went from 4 to 4' out
+grep -Fx 'Note: 1 link was skipped, such as linked/new/loop.' out
+
+# A link out of the spool is followed once it's named, and its note then goes.
+mkdir mail outer
+echo mail > mail/order-17.eml
+ln -s ../mail outer/new
+"$PROGRAM" -n 2 -i 10ms --find 17 outer outer/new/ > out 2> err
+grep -F 'outer/new/order-17.eml: waiting' out
+test ! -s err
 
 # A survey that's stopped early still gets its report through a pipe.
 timeout 3 "$PROGRAM" -n 100000 -i 50ms spool 2> err | cat > out
