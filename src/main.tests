@@ -1122,3 +1122,22 @@ test "a link that's named as a folder is followed, and gets no note" with scenar
       == "{link.trim_suffix("/")}/order-17.eml: waiting, under 1m old, retries seen: 0\n"
   })
 }
+
+test "a rewrite that could be either of two messages doesn't hide the late one" with scenarios {
+  folders = each("north south", "south north")
+  with_tool(() => {
+    write_file("north/order-1.eml", "mail")
+    wait(3h)
+    write_file("south/order-2.eml", "mail")
+    process = survey_while("--older-than 15m --find order {folders}", turn => match turn {
+      0 => rename("south/order-2.eml", "south/order-1.eml")
+      1 => {
+        remove_file("south/order-1.eml")
+        write_file("north/order-1.eml", "mail, tried again")
+      }
+      else => {}
+    })
+
+    expect process.stdout() == "north/order-1.eml: waiting, 3h 0m old, retries seen: 1\n"
+  })
+}
