@@ -310,3 +310,45 @@ test "young mail is left out unless it was last seen finished" {
   Books { seen, ledger } = books_of(first + later, 1m)
   expect ledger.is_left_out(seen, :queued(0)) == is_left_out
 }
+
+type Written = Int where 0 <= it < 5
+type Clue = rewritten | rewritten_beside | glimpsed | put_back
+
+// Three messages of these dates, in the order that they're listed, which then come to share an id.
+fn namesakes(dates: [Written], role: Role) -> List<List<File>> {
+  ["m", "m.retry"].map(stem => {
+    List.filled_by(dates.size, n => placed(file("{stem}{n}", n, dates[n]), role))
+  })
+}
+
+test "a file that could be any of several messages is the oldest's, in any order" (
+  dates: [Written; 3],
+  clue: Clue,
+) {
+  before = namesakes(dates, if clue is :put_back { :failed } else { :spool })
+  fresh = file("m", 99, 90)
+  after: List<List<File>> = match clue {
+    :rewritten | :put_back => [[fresh]]
+    :rewritten_beside => [before[1] + [fresh], [fresh]]
+    :glimpsed => [[]]
+  }
+
+  var seen = books_of(before + after).seen
+  if clue is :glimpsed {
+    seen.add_glimpses(Map.of_pairs([("m", Glimpse { folder: "spool", name: "m" })]))
+  }
+
+  waiting = seen.messages.filter(message => message.last == seen.listings - 1)
+  expect waiting.map(message => message.written?.seconds()) == [dates.min().map(date => Int(date))]
+}
+
+fn dates_after(dates: [Written], rewritten: List<File>) -> Map<Text, Moment?> {
+  seen = books_of(namesakes(dates, :spool) + [rewritten]).seen
+  Map.of(seen.messages, message => (message.file.name, message.written))
+}
+
+test "namesakes that are all rewritten get the same files in any order" (dates: [Written; 3]) {
+  rewritten = List.filled_by(3, n => file("m.try{n}", 90 + n, 90))
+  expect dates_after(dates.reversed(), rewritten) == dates_after(dates, rewritten)
+  expect dates_after(dates, rewritten.reversed()) == dates_after(dates, rewritten)
+}
