@@ -2,6 +2,7 @@
 
 ## Open questions
 - **Should an older file that turns up later make a message older?** If a fresh `failed/17.eml` is listed first, and a three-hour-old `17.eml` then reaches the spool, the message is young. We assume that "later files don't change it" decides this, and that "no newer file makes a message younger" is about a date that it already has.
+- **May the order of the folders decide which of a message's unrelated names is followed?** If a message has two such names at once, as hard links can, and both files are then rewritten, one is its retry and the other is a fresh arrival. Which is which goes by the path that it's shown under. We assume that may stay, since no message's date changes, and the ticket keeps that choice of path.
 
 ## Rules that must always hold
 1. The survey never opens, claims or changes a message, and follows only the links that are named as folders.
@@ -33,6 +34,7 @@ The spool:
 - The note on skipped links counts each name once, wherever it leads, and gives the first path by its bytes. A link that's named as a folder isn't skipped. As in .gitignore, a pattern that ends in a slash doesn't match a link.
 - Hard links to one file are one message, and so are files whose names differ only by retry marks, unless they were already listed as different messages. An unchanged file stays with its message for the whole survey.
 - A rewritten file is matched against the names that a message had when it was last listed, and the one that it was last shown under in the spool, but not against older ones.
+- If a new file in the spool could be any of several messages that were last listed together, it's the oldest's, or that of one whose age is unknown.
 - Any move, rename or change of a waiting file counts as a retry, even a move to a working folder. At most one is counted for a message in an interval.
 - A message that has several files or names at once is shown under the one that was listed last, and only a change to that one is a retry.
 - The note on unrelated names counts each message once, and gives the first such rename that was seen. A new hard link to a known file counts, but those that a file had throughout its first listing don't.

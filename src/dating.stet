@@ -4,6 +4,15 @@ part of history
 // How far a file server's clock may run ahead of ours before a file counts as dated in the future.
 const clock_tolerance = 1m
 
+// Where a file could be any of several messages, the lowest rank gets it. That's the oldest, so the
+// order of the folders doesn't decide, and late mail isn't hidden. One with no date may be late.
+pub fn Message.rank(self) -> Int { @written?.micros() else Int.min_value() }
+
+// Whether it has the better right to an id that both have had.
+fn Message.outranks(self, other: Message) -> Bool {
+  @last > other.last or (@last == other.last and @rank() <= other.rank())
+}
+
 // Some mailers date a file with its next attempt. That says nothing about its age, so it's dropped.
 fn Message.backdate(edit self, date: Moment, now: Size, ended: Moment) {
   if @first == now and date <= ended + clock_tolerance { @written = min(date, @written else date) }

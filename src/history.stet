@@ -135,7 +135,7 @@ pub fn History.record(edit self, found: [File], ended: Moment) {
 
   now = @listings
   matching.follow_rewrites(edit @owners, @messages, found, now)
-  arrived = matching.admit(edit @owners, found, @messages.size)
+  arrived = matching.admit(edit @owners, found, @messages)
   @messages.append(arrived.map(position => arrival(found[position], now)))
   if not arrived.is_empty() { backdate(edit @messages, @owners, found, now, ended) }
   move_to_files(edit @messages, @owners, found, now)
@@ -277,7 +277,7 @@ fn latest_holders(messages: [Message], glimpses: Glimpses) -> Map<Text, Size> {
     invariant every id, holder in holders { holder < index and messages[holder].file.id == id }
 
     if not glimpses.has(message.file.id) { continue }
-    if holders.get(message.file.id) is some(other) and messages[other].last >= message.last {
+    if holders.get(message.file.id) is some(other) and messages[other].outranks(message) {
       continue
     }
 

@@ -22,7 +22,8 @@ pub fn follow_rewrites(edit owners: Owners, messages: [Message], found: [File], 
   }
 
   // Those that the last listing had get the first pick.
-  missing = unlisted(owners, messages, found).sorted_by(index => messages[index].last + 1 < now)
+  missing = unlisted(owners, messages, found)
+    .sorted_by(index => (messages[index].last + 1 < now, messages[index].rank()))
   if missing.is_empty() { return }
 
   var candidates = new_files(owners, found)
@@ -73,6 +74,8 @@ fn new_files(owners: Owners, found: [File]) -> Candidates {
     candidates.get_or_insert(file.id, []).push(file.fingerprint)
   }
 
+  // The order of the folders mustn't decide which message gets which file.
+  for _, edit files in candidates { files.sort_by(one => (one.modified, one.device, one.inode)) }
   candidates
 }
 
@@ -111,8 +114,9 @@ fn take_unowned(id: Text, edit candidates: Candidates, owners: Owners) -> Finger
 }
 
 // Each file that's left joins a listed message that has its id, or else is a new message. Returns
-// the positions in `found` of the new ones, whose indexes begin at `known`.
-pub fn admit(edit owners: Owners, found: [File], known: Size) -> List<Size> {
+// the positions in `found` of the new ones, whose indexes follow those of `messages`.
+pub fn admit(edit owners: Owners, found: [File], messages: [Message]) -> List<Size> {
+  spec known = messages.size
   proved require every _, owner in owners { owner < known }
   claim keeps(owners, old owners)
   claim every file in found { owners.has(file.fingerprint) }
@@ -128,7 +132,12 @@ pub fn admit(edit owners: Owners, found: [File], known: Size) -> List<Size> {
       not owners.has(earlier.fingerprint) or named.has(earlier.id)
     }
 
-    if owners.get(file.fingerprint) is some(owner) { named[file.id] = owner }
+    owner = owners.get(file.fingerprint) else continue
+    if named.get(file.id) is some(rival) and messages[rival].rank() < messages[owner].rank() {
+      continue
+    }
+
+    named[file.id] = owner
   }
 
   // Any of a file's names can join it to a message, so all are tried before one is an arrival.
@@ -158,8 +167,8 @@ pub fn admit(edit owners: Owners, found: [File], known: Size) -> List<Size> {
     }
 
     if join(file, edit owners, edit named) { continue }
-    owners[file.fingerprint] = known + arrived.size
-    named[file.id] = known + arrived.size
+    owners[file.fingerprint] = messages.size + arrived.size
+    named[file.id] = messages.size + arrived.size
     arrived.push(position)
   }
 

@@ -58,7 +58,7 @@ pub fn History.holders(self, ids: Set<Text>) -> Map<Text, Size> {
   for index, message in @messages {
     for id in [message.file.id] + message.other_ids {
       if not ids.has(id) { continue }
-      if holders.get(id) is some(other) and @messages[other].last >= message.last { continue }
+      if holders.get(id) is some(other) and @messages[other].outranks(message) { continue }
       holders[id] = index
     }
   }
