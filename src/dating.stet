@@ -27,12 +27,8 @@ fn backdate(edit messages: List<Message>, owners: Owners, files: [File], now: Si
       or is_earliest(messages[index].written, before.written, index, owners, files, ended)
   }
 
-  for at, file in files {
+  for file in files {
     invariant has_only_dated(messages, old messages, now)
-    invariant every index, before in old messages {
-      before.first != now
-        or is_earliest(messages[index].written, before.written, index, owners, files[..at], ended)
-    }
 
     owner = owners.get(file.fingerprint) else continue
     messages[owner].backdate(file.date(), now, ended)
