@@ -93,7 +93,7 @@ Fresh mail that's leaving can hide late mail that's stuck. With `--older-than 15
 
 A file is a message that was seen before if either of these holds:
 
-1. It has the same device, inode, size and modification time, whatever its name.
+1. It has the same device, inode, size and modification time, whatever its name. With an unrelated name that's a guess, and the report has a note.
 2. It's a file that wasn't seen before, and has the same name, in any folder, apart from retry marks. The built-in marks are `retry`, `try`, `attempt`, `deferred`, `sending` and `processing`, with or without a counter (`17.eml.retry2`, `17-try-2.eml`, `17.eml_retry2`), a counter after `.eml` or `.msg`, and Maildir's `:2,` flags.
 
 ## What listings can't show
@@ -131,9 +131,11 @@ Proved of the counts:
 
 Proved of a message's date:
 
-- When it's first listed in the spool, it gets the earliest date among its files there. A file that's dated over a minute ahead has none.
-- Its sent and failed files in that listing can only move that back, and do so if they're earlier. But if an earlier listing had found it sent or failed, it has the date that it had then.
-- After that listing, no file changes its date.
+- After the first listing that has it in the spool, nothing changes its date.
+- In that listing it's dated in three steps. Each is proved as it's given here, but that they add up to the right date is only tested.
+  1. It gets the earliest date among its files in the spool. A file that's dated over a minute ahead has none.
+  2. Hard links under unrelated names can move that back, and never forward.
+  3. If it's recognized as mail that an earlier listing found sent or failed, it gets that mail's date. Otherwise it gets the earliest date among its sent and failed files, if that's earlier.
 
 Proved of following a message in the spool:
 
@@ -158,7 +160,7 @@ Proved of sent and failed mail:
 - Every departure is exactly one of sent, failed and untraced.
 - A message is called sent only if the last listing found its file in a sent folder, or a matching name there that was gone before it could be looked up.
 - It's never called sent if that listing found a file of its in the spool or a failed folder, nor untraced if it found one anywhere. With a file in the spool, it's waiting.
-- Adding a listing's sent and failed files changes no message's first listing, departure or retries.
+- Adding a listing's sent and failed files changes neither which listings had a message in the spool, nor which found it retried.
 
 Proved of overtaking:
 
@@ -179,7 +181,7 @@ Only tested:
 - Counting the names, so that a level queue gets no finishing time even if the mailer acts during a listing.
 - Which kind of folder a file is in and whether it's ignored, where named folders nest, and that a message that moves straight to a sent or failed folder during a listing is found.
 - Which message a new file in those folders belongs to, which ones were never seen waiting or were put back, and the path that each is shown under. The states and counts are compared with a model mailer's own records.
-- That the steps which date a message add up to the rule, in any order of the folders, and that hard links under unrelated names share the earliest date.
+- That a message's date is the same in any order of the folders, and which date hard links share.
 - `--find`, and its answers.
 - Leaving young mail out of the service order, the count of names, `--find` and the retries shown for one message, and counting it as never seen waiting.
 - Removing retry marks, and choosing a match where several files or messages have matching names.
