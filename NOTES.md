@@ -1,9 +1,5 @@
 # Notes
 
-## Open questions
-- **Should an older file that turns up later make a message older?** If a fresh `failed/17.eml` is listed first, and a three-hour-old `17.eml` then reaches the spool, the message is young. We assume that "later files don't change it" decides this, and that "no newer file makes a message younger" is about a date that it already has.
-- **May the order of the folders decide which of a message's unrelated names is followed?** If a message has two such names at once, as hard links can, and both files are then rewritten, one is its retry and the other is a fresh arrival. Which is which goes by the path that it's shown under. We assume that may stay, since no message's date changes, and the ticket keeps that choice of path.
-
 ## Rules that must always hold
 1. The survey never opens, claims or changes a message, and follows only the links that are named as folders.
 2. Between listings, the earlier count plus the arrivals minus the departures is the later count.
@@ -37,6 +33,7 @@ The spool:
 - If a new file in the spool could be any of several messages that were last listed together, it's the oldest's, or that of one whose age is unknown.
 - Any move, rename or change of a waiting file counts as a retry, even a move to a working folder. At most one is counted for a message in an interval.
 - A message that has several files or names at once is shown under the one that was listed last, and only a change to that one is a retry.
+- The path that a message is shown under decides which of its unrelated names is followed. If the files of both are rewritten at once, the one with that name is its retry, and the other is an arrival.
 - The note on unrelated names counts each message once, and gives the first such rename that was seen. A new hard link to a known file counts, but those that a file had throughout its first listing don't.
 - A message that goes missing and comes back counts as waiting all along, and as retried when it returns.
 - A name that's gone before it can be looked up still keeps a known message waiting: the last one that had that name, apart from retry marks. It's never an arrival.
@@ -45,7 +42,7 @@ The spool:
 - An order is named if it fits at least 80% of the pairs, and is more than three standard deviations from chance. If a second fits within two points of it, both are named.
 - Order is judged by when each message first departs or is retried. Messages that never moved only count if the others don't settle it, and the report then says so.
 - Alphabetical means by the bytes of the file's name as it was first seen, without its folder.
-- A message's date is the earliest modification time among its files in the first listing that has it, in the spool or in a sent or failed folder. Later files don't change it, even older ones. If that date is over a minute ahead, its age is unknown, and it's no evidence of order.
+- A message's date is the earliest modification time among its files in the first listing that has it, in the spool or in a sent or failed folder. A file that turns up later doesn't change it, even an older one. If that date is over a minute ahead, its age is unknown, and it's no evidence of order.
 - Hard links with unrelated names, and the files that are named like any of them, all get the earliest of their dates, even where they're counted as several messages. Names are taken for hard links if they're there throughout a listing.
 - A message is older if an earlier listing had it in the spool, or else if its date is earlier.
 - A message is passed over if younger ones departed in at least two intervals. The most overtaken are named first.
