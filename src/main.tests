@@ -1141,3 +1141,105 @@ test "a rewrite that could be either of two messages doesn't hide the late one" 
     expect process.stdout() == "north/order-1.eml: waiting, 3h 0m old, retries seen: 1\n"
   })
 }
+
+test "each built-in retry mark ties a file to its sent copy" with scenarios {
+  with_tool(() => {
+    output = answers_for("--sent sent --failed failed --find order spool", [
+      "spool/order-1-try-2.eml", "sent/order-1.eml", "spool/cur/order-2.eml:2,S",
+      "sent/order-2.eml", "failed/order-3.msg.4", "sent/order-3.msg", "failed/order-4.eml_deferred",
+      "sent/order-4.eml",
+    ])
+    expect output == """
+      failed/order-3.msg.4: failed
+      failed/order-4.eml_deferred: failed
+      spool/cur/order-2.eml:2,S: waiting, under 1m old, retries seen: 0
+      spool/order-1-try-2.eml: waiting, under 1m old, retries seen: 0
+
+      """
+  })
+}
+
+test "an operator's retry mark has to follow the extension" with scenarios {
+  with_tool(() => {
+    output = answers_for("--retry-mark # --sent sent --find 17 --find 18 --find 3 spool", [
+      "spool/17.eml#3", "sent/17.eml", "spool/18#1.eml", "sent/18.eml",
+    ])
+    expect output == """
+      spool/17.eml#3: waiting, under 1m old, retries seen: 0
+      sent/18.eml: sent
+      spool/18#1.eml: waiting, under 1m old, retries seen: 0
+      3: not found
+
+      """
+  })
+}
+
+test "--find misses an order number that looks like a retry counter" with scenarios {
+  with_tool(() => {
+    output = answers_for("--find 17 --find 18 --find 1001 spool", [
+      "spool/order-retry-17.eml", "spool/acme-2027-processing-18.eml", "spool/order.retry.1001",
+    ])
+    expect output == """
+      spool/order-retry-17.eml: waiting, under 1m old, retries seen: 0
+      18: not found
+      spool/order.retry.1001: waiting, under 1m old, retries seen: 0
+
+      """
+  })
+}
+
+test "with --names-per-folder, each folder's message is found, but not by its folder"
+    with scenarios {
+  with_tool(() => {
+    output = answers_for("--names-per-folder --find 1001 --find north spool", [
+      "spool/north/1001.eml", "spool/south/1001.eml",
+    ])
+    expect output == """
+      spool/north/1001.eml: waiting, under 1m old, retries seen: 0
+      spool/south/1001.eml: waiting, under 1m old, retries seen: 0
+      north: not found
+
+      """
+  })
+}
+
+test "each kind of folder may be named several times" with scenarios {
+  with_tool(() => {
+    output = answers_for(
+      "--sent sent/a --sent sent/b --failed bounced --failed expired --find order spool spool/",
+      [
+        "sent/a/order-1.eml", "sent/b/order-2.eml", "sent/c/order-3.eml", "bounced/order-4.eml",
+        "expired/order-2.eml.attempt5", "spool/order-6.eml",
+      ],
+    )
+    expect output == """
+      bounced/order-4.eml: failed
+      expired/order-2.eml.attempt5: failed
+      sent/a/order-1.eml: sent
+      spool/order-6.eml: waiting, under 1m old, retries seen: 0
+
+      """
+  })
+}
+
+test "a pattern that matches nothing gets no warning" with scenarios {
+  with_tool(() => {
+    output = answers_for("-x spool/tmp -x hold/ --find 17 --find 18 spool", [
+      "spool/tmp/draft-17", "spool/hold/order-18.eml",
+    ])
+    expect output == """
+      spool/tmp/draft-17: waiting, under 1m old, retries seen: 0
+      18: not found
+
+      """
+  })
+}
+
+test "a pattern that begins with ! is refused" with scenarios {
+  with_tool(() => {
+    write_file("spool/order-1.eml", "mail")
+    result = run_command("-n 2 -i 10ms -x !order* spool")
+    expect (result.exit_code, result.stdout) == (2, "")
+    expect result.stderr.contains("pattern")
+  })
+}
