@@ -1,26 +1,18 @@
 import ./flow
 import ./listing { Glimpse }
-import ./samples { dated, failed, file, sent, timings_of, today }
+import ./samples { dated, failed, file, sent, today }
+import ./survey { Survey, record_sample }
 
-data Books { seen: History = History(), ledger: Ledger = Ledger() }
-
-fn books_of(listings: [List<File>], older_than: Duration? = none) -> Books {
-  var books = Books {}
-  for at, files in listings {
-    waiting = files.filter(one => one.role == :spool)
-    finished = files.filter(one => one.role != :spool)
-    books.seen.record(waiting, today)
-    books.ledger.record(edit books.seen, waiting, finished, Map(), today)
-    books.ledger.date_arrivals(edit books.seen, finished, today)
-    if older_than is some(min_age) { books.seen.leave_out_young(min_age, timings_of(at + 1)) }
-  }
-
-  books
+fn survey_of(listings: [List<File>], older_than: Duration? = none) -> Survey {
+  var taken = Survey(older_than: older_than)
+  for files in listings { record_sample(edit taken, files) }
+  taken
 }
 
 // For each message that was in the spool, its first name, the listings it waited in and its state.
 fn stories(listings: [List<File>]) -> List<Text> {
-  Books { seen, ledger } = books_of(listings)
+  taken = survey_of(listings)
+  (seen, ledger) = (taken.seen, taken.ledger)
   List
     .filled_by(seen.messages.size, index => {
       message = seen.messages[index]
@@ -79,8 +71,8 @@ test "a sent copy under an old name doesn't hide that a message then failed" {
 
 // How many were never seen waiting and are sent or failed, and the paths of all that failed.
 fn unseen(listings: [List<File>]) -> Text {
-  Books { seen, ledger } = books_of(listings)
-  outcomes = ledger.outcomes(seen)
+  taken = survey_of(listings)
+  outcomes = taken.ledger.outcomes(taken.seen)
   "{outcomes.unseen.sent} sent, {outcomes.unseen.failed} failed: {outcomes.failed_paths.join(" ")}"
 }
 
@@ -116,7 +108,7 @@ test "mail that's put back has the date of the first listing that had it, even i
     [sent("a", 2, 5)],
     [file("a", 3, each(10, 30))],
   ]
-  expect books_of(listings).seen.messages[0].written == written
+  expect survey_of(listings).seen.messages[0].written == written
 }
 
 test "an arrival that's two finished messages is dated by the one that was listed first" {
@@ -124,7 +116,14 @@ test "an arrival that's two finished messages is dated by the one that was liste
   (a, b) = (failed("a", 1, 20), failed("b", 2, 10))
   (before, written): (List<List<File>>, Int) =
     each(([[a], [b]], 20), ([[a, b]], 10), ([[b, a]], 10))
-  expect books_of(before + [back]).seen.messages[0].written == Moment.from_seconds(written)
+  expect survey_of(before + [back]).seen.messages[0].written == Moment.from_seconds(written)
+}
+
+test "finished mail that hard links tie together is put back with the earliest of its dates" {
+  // These are taken for two messages, though "a" is a name of both.
+  parked: List<File> = [failed("a", 1, 10), failed("a.retry1", 2, 20), failed("z", 1, 10)]
+  back = file("y", 2, 20)
+  expect survey_of([parked, [back]]).seen.messages[0].written == Moment.from_seconds(10)
 }
 
 test "a message that's copied back and sent has failed while its old file stays" {
@@ -141,10 +140,10 @@ test "a message that's renamed to look like earlier mail is still its own messag
 
 // The state and path of the first listing's first message, after a listing with a glimpse of "a".
 fn after_glimpse(first: List<File>, finished: [File], role: Role) -> Text {
-  var seen = books_of([first]).seen, ledger = books_of([first]).ledger
+  var taken = survey_of([first])
   glimpses: Glimpses = Map.of_pairs([("a", Glimpse { folder: "{role}", name: "a.retry1", role })])
-  seen.record([], today)
-  ledger.record(edit seen, [], finished, glimpses, today)
+  record_sample(edit taken, finished, glimpses)
+  (seen, ledger) = (taken.seen, taken.ledger)
   mail = ledger.owner(seen, first[0].fingerprint) else panic("the file was listed")
   "{ledger.path(seen, mail)}: {ledger.state(seen, mail)}"
 }
@@ -159,11 +158,10 @@ test "a finished name that couldn't be looked up still traces a known message" {
 
 test "a finished name that turned out to be other mail's doesn't make a message sent" {
   (own, other) = (file("z", 1, 10), sent("a", 2, 20))
-  var books = books_of([[own, other], [file("a", 1, 10), other]])
+  var taken = survey_of([[own, other], [file("a", 1, 10), other]])
   glimpses: Glimpses = Map.of_pairs([("a", Glimpse { folder: "sent", name: "a", role: :sent })])
-  books.seen.record([], today)
-  books.ledger.record(edit books.seen, [], [sent("a.retry1", 2, 20)], glimpses, today)
-  expect books.ledger.state(books.seen, :queued(0)) == :untraced
+  record_sample(edit taken, [sent("a.retry1", 2, 20)], glimpses)
+  expect taken.ledger.state(taken.seen, :queued(0)) == :untraced
 }
 
 type Slot = Int where 0 <= it < 4
@@ -250,8 +248,8 @@ fn was_late(listings: [List<Held>], number: Int, min_age: Duration) -> Bool {
 }
 
 fn check_outcomes(listings: [List<Held>], older_than: Duration?) {
-  Books { seen, ledger } =
-    books_of(listings.map(listing => listing.map(one => one.file)), older_than)
+  taken = survey_of(listings.map(listing => listing.map(one => one.file)), older_than)
+  (seen, ledger) = (taken.seen, taken.ledger)
   var known = Map<Int, Mail>(), queued = List<State>(), quick = List<State>()
   for at, listing in listings {
     for one in listing {
@@ -307,8 +305,8 @@ test "young mail is left out unless it was last seen finished" {
   )
 
   first: List<List<File>> = [[young]]
-  Books { seen, ledger } = books_of(first + later, 1m)
-  expect ledger.is_left_out(seen, :queued(0)) == is_left_out
+  taken = survey_of(first + later, 1m)
+  expect taken.ledger.is_left_out(taken.seen, :queued(0)) == is_left_out
 }
 
 type Written = Int where 0 <= it < 5
@@ -333,7 +331,7 @@ test "a file that could be any of several messages is the oldest's, in any order
     :glimpsed => [[]]
   }
 
-  var seen = books_of(before + after).seen
+  var seen = survey_of(before + after).seen
   if clue is :glimpsed {
     seen.add_glimpses(Map.of_pairs([("m", Glimpse { folder: "spool", name: "m" })]))
   }
@@ -343,7 +341,7 @@ test "a file that could be any of several messages is the oldest's, in any order
 }
 
 fn dates_after(dates: [Written], rewritten: List<File>) -> Map<Text, Moment?> {
-  seen = books_of(namesakes(dates, :spool) + [rewritten]).seen
+  seen = survey_of(namesakes(dates, :spool) + [rewritten]).seen
   Map.of(seen.messages, message => (message.file.name, message.written))
 }
 

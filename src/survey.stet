@@ -41,7 +41,7 @@ pub fn Survey.new(sought: [Text] = [], older_than: Duration? = none) -> Survey {
 
 pub fn Survey.run(edit self, folders: Spool, listings: Int, pause: Duration) {
   // Only a whole listing is recorded, with all of its files, and only once.
-  claim before Survey.record(_, listing) {
+  claim before Survey.record(_, listing, _) {
     (last Spool.list(_) returned whole and identical(listing, whole))
       and Spool.list never failed
       and Survey.record.calls.size == Spool.list.calls.size - 1
@@ -55,13 +55,13 @@ pub fn Survey.run(edit self, folders: Spool, listings: Int, pause: Duration) {
     if index > 0 and tasks.sleep(pause) is not :woke { return }
     listing = folders.list()
     Listing { spool: snapshot, finished, .. } = listing
-    @ended = Clock.now()
+    ended = Clock.now()
     if index > 0 and snapshot.folder_times != folder_times { @have_folders_changed = true }
     folder_times = snapshot.folder_times
     if snapshot.is_outrun or finished.is_outrun { @was_outrun = true }
     for link, path in snapshot.skipped_links { @skipped_links[link] = path }
     for link, path in finished.skipped_links { @skipped_links[link] = path }
-    @record(listing)
+    @record(listing, ended)
     @headcounts.push(@count_names(snapshot))
     for edit search in @searches {
       search.look_through(snapshot.found)
@@ -74,7 +74,8 @@ pub fn Survey.run(edit self, folders: Spool, listings: Int, pause: Duration) {
   }
 }
 
-fn Survey.record(edit self, listing: Listing) {
+// Adds the next listing, which ended at the time `ended`.
+fn Survey.record(edit self, listing: Listing, ended: Moment) {
   claim before record_spool(_, snapshot, _) { identical(snapshot, listing.spool) }
   claim before Ledger.record(_, _, waiting, finished, glimpses, _) {
     identical(waiting, listing.spool.found)
@@ -94,12 +95,13 @@ fn Survey.record(edit self, listing: Listing) {
   Listing { spool, finished, timing } = listing
   links = hard_links.find(listing)
   @guesses.look_through(listing, links, @seen, @ledger)
-  record_spool(edit @seen, spool, @ended)
-  @ledger.record(edit @seen, spool.found, finished.found, finished.glimpses, @ended)
+  record_spool(edit @seen, spool, ended)
+  @ledger.record(edit @seen, spool.found, finished.found, finished.glimpses, ended)
   dates = hard_links.shared_dates(listing, links)
-  @seen.share_dates(dates, @ended)
-  @ledger.share_dates(dates, @ended)
-  @ledger.date_arrivals(edit @seen, finished.found, @ended)
+  @seen.share_dates(dates, ended)
+  @ledger.share_dates(dates, ended)
+  @ledger.date_arrivals(edit @seen, finished.found, ended)
+  @ended = ended
   @timings.push(timing)
   if @older_than is some(min_age) { @seen.leave_out_young(min_age, @timings) }
 }

@@ -7,9 +7,31 @@ import system { At, FakeDisk }
 import tasks
 import ./flow
 import ./ledger { State, Tally }
-import ./listing { Role }
+import ./listing { File, Glimpses, Role, Sweep }
 import ./naming { Naming }
 import ./report
+import ./samples { timings_of, today }
+
+// Records a listing of these files and glimpses, each in the kind of folder that its role gives.
+// This lets other modules' tests take a survey without a disk.
+pub fn record_sample(edit taken: Survey, files: [File], glimpses: Glimpses = Map()) {
+  listing = Listing {
+    spool: at_rest(files, glimpses, [:spool]),
+    finished: at_rest(files, glimpses, [:sent, :failed]),
+    timing: timings_of(taken.seen.listings + 1)[taken.seen.listings],
+  }
+
+  taken.record(listing, today)
+}
+
+// The part of a listing that has these roles, if its files were all there throughout.
+fn at_rest(files: [File], take glimpses: Glimpses, roles: [Role]) -> Snapshot {
+  found = files.filter(file => roles.has(file.role))
+  glimpses.retain((_, glimpse) => roles.has(glimpse.role))
+  positions = List.filled_by(found.size, position => Size(position))
+  sweeps: List<Sweep> = [Sweep { fresh: positions }, Sweep { steady: positions }]
+  Snapshot { found, first_sweep_size: found.size, glimpses, sweeps }
+}
 
 const backlog = 4
 
