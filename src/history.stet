@@ -1,6 +1,7 @@
 // Follows each message from one listing to the next. Listings are numbered from 0.
-part aging, dating, tracing
+part aging, tracing
 
+import ./dating { Dates, is_earliest }
 import ./listing { File, Fingerprint, Glimpses, Timing }
 import ./matching { Owners, has_namesake, is_listed, is_named_like, is_owned_below, keeps, owns }
 
@@ -13,7 +14,7 @@ pub data Message {
   last: Size,
   counted_from: Size,  // The first listing that hasn't found it too young, which may be the next.
   first_name: Text,
-  // Its date, from the first listing that had it, since a retry may touch a file.
+  // Its date, from the first listing that had it, since a retry may touch a file. See dating.stet.
   written: Moment?,
   retried_at: List<Size> = [],
 }
@@ -28,6 +29,15 @@ pub fn Message.counted_retries(self) -> List<Size> {
   @retried_at.filter(listing => listing > @counted_from)
 }
 
+// Where a file could be any of several messages, the lowest rank gets it. That's the oldest, so the
+// order of the folders doesn't decide, and late mail isn't hidden. One with no date may be late.
+pub fn Message.rank(self) -> Int { @written?.micros() else Int.min_value() }
+
+// Whether it has the better right to an id that both have had.
+fn Message.outranks(self, other: Message) -> Bool {
+  @last > other.last or (@last == other.last and @rank() <= other.rank())
+}
+
 pub spec fn Message.has_id(self, id: Str) -> Bool {
   @file.id == id or any other in @other_ids { other == id }
 }
@@ -40,7 +50,7 @@ pub spec fn Message.is_retried_while_waiting(self) -> Bool {
 pub type History {
   pub readonly messages: List<Message> = [],
   pub readonly listings: Size = 0,
-  owners: Owners = Map(),
+  pub readonly owners: Owners = Map(),
 }
   claim every message in @messages { message.first <= message.last < @listings }
   claim every message in @messages { message.first <= message.counted_from <= @listings }
@@ -137,7 +147,10 @@ pub fn History.record(edit self, found: [File], ended: Moment) {
   matching.follow_rewrites(edit @owners, @messages, found, now)
   arrived = matching.admit(edit @owners, found, @messages)
   @messages.append(arrived.map(position => arrival(found[position], now)))
-  if not arrived.is_empty() { backdate(edit @messages, @owners, found, now, ended) }
+  if not arrived.is_empty() {
+    set_dates(edit @messages, dating.by_own_files(@messages.size, @owners, found, ended), now)
+  }
+
   move_to_files(edit @messages, @owners, found, now)
   @listings += 1
 }
@@ -166,6 +179,41 @@ spec fn is_followed_or_left(before: Message, after: Message, found: [File], now:
 
 fn arrival(file: File, now: Size) -> Message {
   Message { file, first: now, last: now, counted_from: now, first_name: file.name, written: none }
+}
+
+// Gives new dates to the latest listing's arrivals. No other message's date can change.
+pub fn History.redate(edit self, dates: Dates) {
+  require dates.size == @messages.size
+  claim @is_redated(old self)
+  claim every index, message in @messages {
+    message.first != @listings - 1 or message.written == dates[index]
+  }
+
+  set_dates(edit @messages, dates, @listings - 1)
+}
+
+fn set_dates(edit messages: List<Message>, dates: Dates, now: Int) {
+  require dates.size == messages.size
+  claim has_only_dated(messages, old messages, now)
+  claim every index, message in messages { message.first != now or message.written == dates[index] }
+
+  for index, edit message in messages {
+    if message.first == now { message.written = dates[index] }
+  }
+}
+
+// Nothing has changed but the dates of the latest listing's arrivals.
+pub spec fn History.is_redated(self, before: History) -> Bool {
+  @listings == before.listings
+    and identical(@owners, before.owners)
+    and has_only_dated(@messages, before.messages, @listings - 1)
+}
+
+spec fn has_only_dated(after: [Message], before: [Message], now: Int) -> Bool {
+  after.size == before.size and every index, message in after {
+    message == Message { ..before[index], written: message.written }
+      and (message.first == now or message.written == before[index].written)
+  }
 }
 
 // Marks each listed file's message as waiting. If it has several, the latest sighting stands.

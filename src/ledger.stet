@@ -1,7 +1,7 @@
 // Keeps track of what became of each message.
+import ./dating { Dates }
 import ./history { History, Message }
 import ./listing { File, Fingerprint, Glimpses, Role }
-import ./overtaking { at_youngest }
 
 pub type State = waiting | failed | sent | untraced
 
@@ -13,10 +13,10 @@ data Trace { role: Role, path: Text, listing: Size }
 
 pub type Ledger {
   // The mail that was finished when it was first listed. Here, "waiting" only means listed.
-  others: History = History(),
+  pub readonly others: History = History(),
 
   // For each of those that was later put in the spool, its index in the spool's history.
-  requeued: Map<Size, Size> = Map(),
+  pub readonly requeued: Map<Size, Size> = Map(),
   traces: Map<Mail, Trace> = Map(),
 }
   claim every _, trace in @traces { trace.listing < @others.listings }
@@ -79,80 +79,8 @@ pub fn Ledger.record(
   @keep_traces(seen, finished)
 }
 
-// Has the finished mail that's new in the latest listing take these dates, where they're earlier.
-pub fn Ledger.share_dates(edit self, dates: Map<Fingerprint, Moment>, ended: Moment) {
-  @others.share_dates(dates, ended)
-}
-
-// Dates the spool's arrivals by their finished files too, once the listing has been recorded.
-pub fn Ledger.date_arrivals(self, edit seen: History, finished: [File], ended: Moment) {
-  require seen.listings >= 1
-  spec now = old seen.listings - 1
-  claim seen.is_redated(old seen)
-
-  // One that an earlier listing found finished has the date that it had then. Any other has the
-  // earliest that this listing has for it.
-  claim every index, before in old seen.messages {
-    before.first != now
-      or if any other, _ in @requeued { @has_returned(other, index, now) } {
-        any other, _ in @requeued {
-          @has_returned(other, index, now)
-            and seen.messages[index].written == @others.messages[other].written
-        }
-      } else {
-        seen.is_dated_by(index, before.written, finished, ended)
-      }
-  }
-
-  seen.backdate(finished, ended)
-  spec dated = seen
-  returned = @returned(seen)
-  for index, other in returned {
-    invariant seen.is_redated(dated)
-    invariant every at, message in seen.messages {
-      message.written
-        == if returned.get(at) is some(one) and not _rest.has(at) {
-          @others.messages[one].written
-        } else {
-          dated.messages[at].written
-        }
-    }
-
-    seen.restore_date(index, @others.messages[other].written)
-  }
-}
-
-// For each arrival that an earlier listing found finished, its index among the others. If it was
-// taken for several of them, that's the oldest of those that were listed first.
-fn Ledger.returned(self, seen: History) -> Map<Size, Size> {
-  claim every index, other in result { @has_returned(other, index, seen.listings - 1) }
-  claim every other, index in @requeued {
-    result.has(index)
-      or seen.messages[index].first != seen.listings - 1
-      or not @has_returned(other, index, seen.listings - 1)
-  }
-
-  var returned = Map<Size, Size>()
-  now = seen.listings - 1
-  for other, index in @requeued {
-    if seen.messages[index].first != now or @others.messages[other].first == now { continue }
-    if returned.get(index) is some(rival)
-        and at_youngest(@others.messages[rival]) <= at_youngest(@others.messages[other]) {
-      continue
-    }
-
-    returned[index] = other
-  }
-
-  returned
-}
-
-spec fn Ledger.has_returned(self, other: Size, index: Int, now: Int) -> Bool {
-  @requeued.get(other) is some(queued)
-    and queued == index
-    and other < @others.messages.size
-    and @others.messages[other].first != now
-}
+// Gives new dates to the others that the latest listing was the first to have.
+pub fn Ledger.redate_others(edit self, dates: Dates) { @others.redate(dates) }
 
 spec fn Ledger.state_of(self, seen: History, file: File) -> State? {
   if @owner(seen, file.fingerprint) is some(mail) { @state(seen, mail) } else { none }

@@ -1,6 +1,7 @@
 // Takes the listings, and keeps what they showed.
 import system { FileTime }
 import tasks
+import ./dating
 import ./guesses { Guesses }
 import ./hard_links
 import ./history { History }
@@ -97,10 +98,7 @@ fn Survey.record(edit self, listing: Listing, ended: Moment) {
   @guesses.look_through(listing, links, @seen, @ledger)
   record_spool(edit @seen, spool, ended)
   @ledger.record(edit @seen, spool.found, finished.found, finished.glimpses, ended)
-  dates = hard_links.shared_dates(listing, links)
-  @seen.share_dates(dates, ended)
-  @ledger.share_dates(dates, ended)
-  @ledger.date_arrivals(edit @seen, finished.found, ended)
+  dating.date_arrivals(edit @seen, edit @ledger, listing, links, ended)
   @ended = ended
   @timings.push(timing)
   if @older_than is some(min_age) { @seen.leave_out_young(min_age, @timings) }
