@@ -14,7 +14,7 @@ import ./history { History }
 import ./ledger { Ledger }
 import ./listing { File, Fingerprint }
 import ./matching { Owners, owns }
-import ./overtaking { at_youngest }
+import ./seniority { at_youngest }
 import ./spool { Listing }
 
 // How far a file server's clock may run ahead of ours before a file counts as dated in the future.
@@ -146,7 +146,8 @@ fn linked_dates(listing: Listing, links: HardLinks) -> Map<Fingerprint, Moment> 
 }
 
 // For each arrival that an earlier listing found finished, its index among the ledger's others. If
-// it was taken for several of them, that's the oldest of those that were listed first.
+// it was taken for several of them, that's the oldest of those that were listed first. They're
+// compared at their youngest, so that a known date wins over an unknown one.
 fn returned_mail(seen: History, ledger: Ledger) -> Map<Size, Size> {
   claim every index, other in result { has_returned(ledger, other, index, seen.listings - 1) }
   claim every other, index in ledger.requeued {

@@ -4,6 +4,7 @@ part aging, tracing
 import ./dating { Dates, is_earliest }
 import ./listing { File, Fingerprint, Glimpses, Timing }
 import ./matching { Owners, has_namesake, is_listed, is_named_like, is_owned_below, keeps, owns }
+import ./seniority
 
 // A message is in the spool at every listing from `first` to `last`, even one that missed it. So
 // when a missing message comes back, its departure is undone.
@@ -29,13 +30,10 @@ pub fn Message.counted_retries(self) -> List<Size> {
   @retried_at.filter(listing => listing > @counted_from)
 }
 
-// Where a file could be any of several messages, the lowest rank gets it. That's the oldest, so the
-// order of the folders doesn't decide, and late mail isn't hidden. One with no date may be late.
-pub fn Message.rank(self) -> Int { @written?.micros() else Int.min_value() }
-
 // Whether it has the better right to an id that both have had.
 fn Message.outranks(self, other: Message) -> Bool {
-  @last > other.last or (@last == other.last and @rank() <= other.rank())
+  @last > other.last
+    or (@last == other.last and seniority.by_date(self) <= seniority.by_date(other))
 }
 
 pub spec fn Message.has_id(self, id: Str) -> Bool {

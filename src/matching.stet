@@ -4,6 +4,7 @@
 // this weaker clue can't take a file from the stronger.
 import ./history { Message }
 import ./listing { File, Fingerprint }
+import ./seniority { by_date }
 
 // For each file that was ever listed, the index of its message.
 pub type Owners = Map<Fingerprint, Size>
@@ -21,9 +22,9 @@ pub fn follow_rewrites(edit owners: Owners, messages: [Message], found: [File], 
     (old owners).has(fingerprint) or is_named_like(fingerprint, messages[owner], found)
   }
 
-  // Those that the last listing had get the first pick.
+  // Those that the last listing had get the first pick, and among equals the oldest does.
   missing = unlisted(owners, messages, found)
-    .sorted_by(index => (messages[index].last + 1 < now, messages[index].rank()))
+    .sorted_by(index => (messages[index].last + 1 < now, by_date(messages[index])))
   if missing.is_empty() { return }
 
   var candidates = new_files(owners, found)
@@ -126,6 +127,7 @@ pub fn admit(edit owners: Owners, found: [File], messages: [Message]) -> List<Si
     is_explained(fingerprint, owner, result, known, owners, old owners, found)
   }
 
+  // Where the files of several known messages have one id, a new file joins the oldest.
   var named = Map<Str, Size>(), arrived = List<Size>()
   for at, file in found {
     invariant every earlier in found[..at] {
@@ -133,7 +135,7 @@ pub fn admit(edit owners: Owners, found: [File], messages: [Message]) -> List<Si
     }
 
     owner = owners.get(file.fingerprint) else continue
-    if named.get(file.id) is some(rival) and messages[rival].rank() < messages[owner].rank() {
+    if named.get(file.id) is some(rival) and by_date(messages[rival]) < by_date(messages[owner]) {
       continue
     }
 

@@ -4,6 +4,7 @@
 // A message is taken when it departs or is first retried. After that the mailer's retry schedule
 // decides its turn, so it's no longer evidence.
 import ./history { History }
+import ./seniority { Seniority, at_oldest }
 
 // Parallel workers and slow deliveries keep even a strict mailer from a perfect score.
 const fitting_share = 0.8
@@ -32,7 +33,7 @@ pub data Finding {
 }
 
 // A message that waited untouched in the listings from `first` to `last`.
-data Wait { first: Int, last: Int, is_taken: Bool, seniority: (Int, Moment), name: Str }
+data Wait { first: Int, last: Int, is_taken: Bool, seniority: Seniority, name: Str }
 
 // A pile of old, stuck messages would make any mailer look as if it served the newest first. So
 // messages that were never taken only count if the others don't settle it.
@@ -57,15 +58,15 @@ pub fn infer(seen: History) -> Finding {
 fn waits_in(seen: History) -> List<Wait> {
   var waits = List<Wait>()
   for message in seen.messages {
-    if not message.is_counted() { continue }
-    written = message.written else continue
+    // A message with no date has no sure place in line, so it's no evidence.
+    if not message.is_counted() or message.written is none { continue }
     last = message.counted_retries().first().map(listing => listing - 1) else message.last
     is_taken = last < seen.listings - 1
     waits.push(Wait {
       first: message.counted_from,
       last,
       is_taken,
-      seniority: (message.first, written),
+      seniority: at_oldest(message),
       name: message.first_name,
     })
   }

@@ -124,7 +124,7 @@ test "counting pairs in one pass agrees with trying each" (stays: List<(Small, S
     first: min(a, b),
     last: max(a, b),
     is_taken: max(a, b) < 3,
-    seniority: (0, Moment.from_seconds(second)),
+    seniority: (0, second),
     name: "",
   })
 

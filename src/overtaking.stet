@@ -1,14 +1,12 @@
 // Finds the messages that keep being overtaken.
 import ./history { History, Message }
+import ./seniority { Seniority, at_oldest, at_youngest }
 
 // Parallel workers often overtake a message once.
 const min_intervals = 2
 
 // `overtakers` younger messages departed ahead of this one, in `intervals` different intervals.
 pub data PassedOver { message: Message, intervals: Int, overtakers: Int }
-
-// Orders messages by the listing that first had them, and then by their dates.
-pub type Seniority = (Int, Int)
 
 // Two messages of one listing can only be compared if both have a date.
 spec fn is_younger(one: Message, than: Message) -> Bool {
@@ -108,6 +106,8 @@ pub fn passed_over(seen: History) -> List<PassedOver> {
   found
 }
 
+// Departures are taken at their oldest, and waiting messages at their youngest. So one with no date
+// neither overtakes nor is overtaken by one that came in the same listing.
 fn departures_after(seen: History, listing: Int) -> List<Seniority> {
   claim result.is_sorted()
   claim every message in seen.messages {
@@ -136,14 +136,4 @@ fn count_above(sorted: [Seniority], own: Seniority) -> Int {
   claim result == sorted.count(other => other > own)
 
   sorted.size - sorted.partition_point(other => other <= own)
-}
-
-// A message with no usable date gets the benefit of the doubt on each side, so it neither overtakes
-// nor is overtaken by one that came in the same listing.
-fn at_oldest(message: Message) -> Seniority {
-  (message.first, message.written?.micros() else Int.min_value())
-}
-
-pub fn at_youngest(message: Message) -> Seniority {
-  (message.first, message.written?.micros() else Int.max_value())
 }
