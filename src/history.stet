@@ -1,10 +1,10 @@
 // Follows each message from one listing to the next. Listings are numbered from 0.
-part aging, tracing
+part aging, holding, tracing
 
 import ./dating { Dates, is_earliest }
 import ./listing { File, Fingerprint, Glimpses, Timing }
 import ./matching { Owners, has_namesake, is_listed, is_named_like, is_owned_below, keeps, owns }
-import ./seniority
+import ./seniority { by_date }
 
 // A message is in the spool at every listing from `first` to `last`, even one that missed it. So
 // when a missing message comes back, its departure is undone.
@@ -28,12 +28,6 @@ pub fn Message.is_counted(self) -> Bool { @counted_from <= @last }
 // The listings that found it retried since it came of age.
 pub fn Message.counted_retries(self) -> List<Size> {
   @retried_at.filter(listing => listing > @counted_from)
-}
-
-// Whether it has the better right to an id that both have had.
-fn Message.outranks(self, other: Message) -> Bool {
-  @last > other.last
-    or (@last == other.last and seniority.by_date(self) <= seniority.by_date(other))
 }
 
 pub spec fn Message.has_id(self, id: Str) -> Bool {
@@ -276,7 +270,11 @@ pub fn History.add_glimpses(edit self, glimpses: Glimpses) {
   }
 
   if glimpses.is_empty() { return }
-  keep_holders(edit @messages, latest_holders(@messages, glimpses), glimpses, @listings - 1)
+
+  // A glimpse stands in for the file that a message is shown under, so it has to have that one's
+  // id.
+  holders = @holders(Set.of(glimpses.keys()), :shown_name)
+  keep_holders(edit @messages, holders, glimpses, @listings - 1)
 }
 
 spec fn is_glimpsed_or_left(
@@ -310,31 +308,6 @@ fn keep_holders(
     glimpse = glimpses.get(message.file.id) else panic("only a glimpsed id has a holder")
     message.see(File { ..message.file, folder: glimpse.folder, name: glimpse.name }, now)
   }
-}
-
-// For each of these ids, the message that had it last. Many may have left under one working name.
-fn latest_holders(messages: [Message], glimpses: Glimpses) -> Map<Text, Size> {
-  claim every message in messages {
-    is_held(message.file.id, result, messages) or not glimpses.has(message.file.id)
-  }
-
-  var holders = Map<Text, Size>()
-  for index, message in messages {
-    invariant every id, holder in holders { holder < index and messages[holder].file.id == id }
-
-    if not glimpses.has(message.file.id) { continue }
-    if holders.get(message.file.id) is some(other) and messages[other].outranks(message) {
-      continue
-    }
-
-    holders[message.file.id] = index
-  }
-
-  holders
-}
-
-spec fn is_held(id: Text, holders: Map<Text, Size>, messages: [Message]) -> Bool {
-  holders.get(id) is some(holder) and holder < messages.size and messages[holder].file.id == id
 }
 
 // Counts the files that share a message with another of these, which have all been recorded.

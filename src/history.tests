@@ -117,3 +117,10 @@ test "a name that couldn't be looked up keeps only the message that had it last"
   expect messages.map(one => "{one.file.name} {one.last} x{one.retried_at.size}")
     == ["work.retry1 2 x2", "c 0 x0", "work 0 x0"]
 }
+
+test "a name that couldn't be looked up only keeps a message that's shown under its id" {
+  (id, last) = each(("shown", 1), ("other", 0))
+  var seen = history_of([[file("other", 1, 10), file("shown", 1, 10)], []])
+  seen.add_glimpses(Map.of_pairs([(copy id, Glimpse { folder: "spool", name: "{id}.retry1" })]))
+  expect seen.messages.map(message => Int(message.last)) == [last]
+}

@@ -118,7 +118,7 @@ fn Ledger.glimpsed(self, seen: History, finished: [File], glimpses: Glimpses) ->
     if glimpses.get(file.id)?.role == file.role { ids.swap_remove(file.id) }
   }
 
-  (queued, others) = (seen.holders(ids), @others.holders(ids))
+  (queued, others) = (seen.holders(ids, :any_name), @others.holders(ids, :any_name))
   for id, glimpse in glimpses {
     fingerprint = if queued.get(id) is some(index) {
       seen.messages[index].file.fingerprint
@@ -151,7 +151,7 @@ fn Ledger.find_requeued(edit self, seen: History, waiting: [File]) {
     }
   }
 
-  for id, other in @others.holders(Set.of(arrivals.keys())) {
+  for id, other in @others.holders(Set.of(arrivals.keys()), :any_name) {
     _ = @requeued.get_or_insert(other, arrivals.get(id) else panic("only those ids have holders"))
   }
 }

@@ -44,26 +44,9 @@ pub fn History.adopt(edit self, listed: [File]) {
     if not @owners.has(file.fingerprint) { ids.add(file.id) }
   }
 
-  if not ids.is_empty() { matching.join_known(edit @owners, listed, @holders(ids)) }
-}
-
-// For each of these ids that a message has, the one that was recorded last.
-pub fn History.holders(self, ids: Set<Text>) -> Map<Text, Size> {
-  claim every id, index in result {
-    ids.has(id) and index < @messages.size and @messages[index].has_id(id)
+  if not ids.is_empty() {
+    matching.join_known(edit @owners, listed, @holders(ids, :any_name))
   }
-
-  var holders = Map<Text, Size>()
-  if ids.is_empty() { return holders }
-  for index, message in @messages {
-    for id in [message.file.id] + message.other_ids {
-      if not ids.has(id) { continue }
-      if holders.get(id) is some(other) and @messages[other].outranks(message) { continue }
-      holders[id] = index
-    }
-  }
-
-  holders
 }
 
 // Has each message that owns one of the latest listing's finished files be looked for under that
