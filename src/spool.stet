@@ -1,4 +1,6 @@
 // Lists the spool, and the sent and failed folders. This is the only module that touches the disk.
+part progress
+
 import glob { GitPattern }
 import io
 import system { FileTime, Stat }
@@ -9,14 +11,19 @@ import ./naming { Naming }
 // therefore sweeps again until nothing has changed, or this many times if the spool never rests.
 const max_sweeps = 4
 
+// Tells a folder or a link from every other, however its path is spelled.
+pub data Identity { device: Int, inode: Int }
+
+fn identity(stat: Stat) -> Identity { Identity { device: stat.device, inode: stat.inode } }
+
 // The folder is held open, or one that replaced it could be given the same inode.
 data Root { path: Path, role: Role, stat: Stat, held: io.Folder }
 
 pub type Spool {
   roots: List<Root> = [],
   finished_roots: List<Root> = [],
-  roles: Map<(Int, Int), Role> = Map(),  // Each named folder's, by device and inode.
-  named_links: Set<(Int, Int)> = Set(),  // Those that the folders were named by, likewise.
+  roles: Map<Identity, Role> = Map(),  // Each named folder's.
+  named_links: Set<Identity> = Set(),  // The links that the folders were named by.
   ignored: List<GitPattern>,
   naming: Naming,
 }
@@ -41,11 +48,9 @@ pub fn Spool.new(
 fn Spool.add_root(edit self, path: Path, role: Role) {
   held = io.Folder.open_to_read(path)
   stat = held.stat() else fail io.error(path, :missing)
-  first = @roles.get_or_insert((stat.device, stat.inode), role)
+  first = @roles.get_or_insert(identity(stat), role)
   if first != role { fail Clash { folder: held.name, first, second: role } }
-  if io.stat_no_follow(path) is some(own) and own.kind is :link {
-    @named_links.add((own.device, own.inode))
-  }
+  if io.stat_no_follow(path) is some(own) and own.kind is :link { @named_links.add(identity(own)) }
 
   edit roots = if role is :spool { @roots } else { @finished_roots }
   roots.push(Root { path, role, stat, held })
@@ -66,12 +71,13 @@ pub fn Listing.sightings(self) -> List<read File> {
   files
 }
 
-// Each link's path, by its folder's device and inode, and its name.
-pub type SkippedLinks = Map<(Int, Int, Text), Text>
+// Each link's path, by its folder and its name.
+pub type SkippedLinks = Map<(Identity, Text), Text>
 
 pub data Snapshot {
   found: List<File> = [],
-  first_sweep_size: Size = 0,  // How many of those the first sweep found.
+  // How many of those the first sweep found. For finished mail, that's the one before the spool.
+  first_sweep_size: Size = 0,
   glimpses: Glimpses = Map(),
   skipped_links: SkippedLinks = Map(),
   sweeps: List<Sweep> = [],
@@ -85,17 +91,6 @@ pub fn Snapshot.lasting(self) -> List<read File> {
   last.steady.filter(position => position < @first_sweep_size).map(position => @found[position])
 }
 
-// A listing that's under way. Later sweeps only look up new names, which leaves a rename little
-// time to slip between reading a name and looking it up.
-data Progress {
-  snapshot: Snapshot = Snapshot {},
-  // Each one's position in `found`, if it's there.
-  done_names: Map<Text, Map<Text, Size?>> = Map(),
-  // Each folder's part of this sweep, by device and inode.
-  tallies: Map<(Int, Int), Sweep> = Map(),
-  has_news: Bool = false,
-}
-
 // Fails if any folder can't be read, since its messages would look as if they had departed.
 pub fn Spool.list(self) -> Listing {
   claim if succeeds { was_all_readable() }
@@ -104,13 +99,11 @@ pub fn Spool.list(self) -> Listing {
   // either way is found on one side. Sweeping them together would let a large archive draw out the
   // spool's part, which would then count too many.
   var finished = Progress {}
-  for root in @finished_roots { @sweep(root, edit finished) }
-  first_sweep_size = finished.snapshot.found.size
+  @sweep_all(@finished_roots, edit finished)
   (date, began) = (Clock.now(), Clock.monotonic())
   spool = @settle(@roots, Progress {})
   timing = Timing { date, began, ended: Clock.monotonic() }
-  settled = @settle(@finished_roots, finished)
-  Listing { spool, finished: Snapshot { ..settled, first_sweep_size }, timing }
+  Listing { spool, finished: @settle(@finished_roots, finished), timing }
 }
 
 // Nothing failed to be read, but for subfolders and names that had vanished.
@@ -125,31 +118,21 @@ spec fn was_all_readable() -> Bool {
 fn Spool.settle(self, roots: [Root], take progress: Progress) -> Snapshot {
   claim if succeeds { was_all_readable() }
 
-  for sweep in 0..max_sweeps {
-    progress.has_news = false
-    progress.snapshot.is_outrun = false
-    progress.tallies.clear()
-    for root in roots { @sweep(root, edit progress) }
-    progress.add_sweep()
-    if sweep == 0 {
-      progress.snapshot.first_sweep_size = progress.snapshot.found.size
-    }
-
+  for _ in 0..max_sweeps {
+    @sweep_all(roots, edit progress)
+    progress.keep_sweep()
     if not progress.has_news { break }
   }
 
   progress.snapshot
 }
 
-fn Progress.add_sweep(edit self) {
-  var whole = Sweep {}
-  for _, tally in @tallies {
-    whole.steady.extend(tally.steady)
-    whole.fresh.extend(tally.fresh)
-    whole.gone += tally.gone
-  }
+fn Spool.sweep_all(self, roots: [Root], edit progress: Progress) {
+  claim if succeeds { was_all_readable() }
 
-  @snapshot.sweeps.push(whole)
+  progress.begin_sweep()
+  for root in roots { @sweep(root, edit progress) }
+  progress.end_sweep()
 }
 
 fn Spool.sweep(self, root: Root, edit progress: Progress) {
@@ -189,83 +172,57 @@ fn Spool.read_folder(
   role: Role,
   edit progress: Progress,
 ) -> List<Prefix> {
-  var subfolders = List<Prefix>(), links = List<Text>()
-  place = folder.name.trim_suffix("/")
-  var done = progress.done_names.swap_remove(place) else Map(), tally = Sweep {}
+  var visit = progress.begin_visit(folder.name.trim_suffix("/"), role), subfolders = List<Prefix>()
   for name in folder.list_names() {
-    if name.starts_with(".") { continue }
-    if done.get(name) is some(entry) {
-      if entry is some(position) { tally.steady.push(position) }
-      continue
-    }
-
-    path = "{prefix.from_named}{name}"
-    stat = folder.stat(name) else {
-      if not @ignores(path, is_folder: false) {
-        tally.gone += 1
-        progress.snapshot.is_outrun = true
-        progress.snapshot.glimpses[@naming.message_id(place, name)] = Glimpse {
-          folder: place,
-          name,
-          role,
-        }
-      }
-
-      progress.has_news = true
-      continue
-    }
-
-    is_ignored = @ignores(path, stat.kind is :folder)
-    if stat.kind is :folder and not is_ignored {
-      if not @is_listed_apart(stat, role) {
-        is_named = @roles.has((stat.device, stat.inode))
-        subfolders.push(Prefix {
-          from_root: "{prefix.from_root}{name}/",
-          from_named: if is_named { "" } else { "{path}/" },
-        })
-      }
-
-      continue
-    }
-
-    if stat.kind is :link and not is_ignored and not @named_links.has((stat.device, stat.inode)) {
-      links.push(name)
-    }
-
-    is_message = stat.kind is :file and not is_ignored
-    position = progress.snapshot.found.size
-    done[name] = if is_message { position } else { none }
-    if is_message {
-      tally.fresh.push(position)
-      id = @naming.message_id(place, name)
-      progress.snapshot.found.push(File {
-        id,
-        folder: place,
-        name,
-        fingerprint: fingerprint(stat),
-        role,
-      })
-
-      progress.has_news = true
+    if name.starts_with(".") or visit.count_if_known(name) { continue }
+    match @classify(name, folder.stat(name), prefix, role) {
+      :message(file) => progress.add_file(edit visit, name, file, @naming)
+      :subfolder(below) => subfolders.push(below)
+      :listed_apart => {}
+      :link => visit.skip_link(name)
+      :gone => progress.add_glimpse(edit visit, name, @naming)
+      :ignored_and_gone => progress.has_news = true
+      :not_mail => visit.leave_out(name)
     }
   }
 
-  progress.done_names[place] = done
   own = folder.stat() else fail folder.error("", :missing)
-  progress.tallies[(own.device, own.inode)] = tally
-  for name in links {
-    progress.snapshot.skipped_links[(own.device, own.inode, name)] = "{place}/{name}"
-  }
-
-  if progress.snapshot.folder_times.get(place) != own.modified { progress.has_news = true }
-  progress.snapshot.folder_times[place] = own.modified
+  progress.end_visit(visit, own)
   subfolders
+}
+
+// What a name in a folder turned out to be.
+type Entry =
+  | message(Fingerprint)
+  | subfolder(Prefix)
+  | listed_apart      // A named folder, which gets a sweep of its own.
+  | link              // One that's neither named as a folder nor ignored.
+  | gone              // It vanished before it could be looked up.
+  | ignored_and_gone  // This may have become a message, so it calls for another sweep too.
+  | not_mail
+
+// `found` is none if the name has vanished. `role` is that of the folder that had it.
+fn Spool.classify(self, name: Str, found: Stat?, prefix: Prefix, role: Role) -> Entry {
+  path = "{prefix.from_named}{name}"
+  is_ignored = @ignores(path, is_folder: found?.kind == :folder)
+  stat = found else return if is_ignored { :ignored_and_gone } else { :gone }
+  if is_ignored { return :not_mail }
+  match stat.kind {
+    :file => :message(fingerprint(stat))
+    :folder if @is_listed_apart(stat, role) => :listed_apart
+    :folder => :subfolder(Prefix {
+      from_root: "{prefix.from_root}{name}/",
+      from_named: if @roles.has(identity(stat)) { "" } else { "{path}/" },
+    })
+    :link if not @named_links.has(identity(stat)) => :link
+    else => :not_mail
+  }
 }
 
 // A subfolder that the operator named decides what's in it, unless it and its parent are both
 // spool.
 fn Spool.is_listed_apart(self, subfolder: Stat, parent: Role) -> Bool {
-  own = @roles.get((subfolder.device, subfolder.inode)) else return false
+  own = @roles.get(identity(subfolder)) else return false
   own != :spool or parent != :spool
 }
 
