@@ -69,7 +69,7 @@ fn print_findings(taken: Survey, top: Int) {
   }
 
   Console.print(report.answers(taken).trim_suffix("\n"))
-  notes = report.cautions(taken)
+  notes = report.notes_on(taken)
   if not notes.is_empty() { io.print_error(notes.join("\n").trim_suffix("\n")) }
 }
 

@@ -28,7 +28,7 @@ pub fn render(taken: Survey, top: Int) -> Text {
   if taken.has_finished_folders { sections.push(finished_mail(outcomes, top)) }
   sections.push(service_order(order.infer(taken.seen)))
   sections.push(passed_over(taken, top))
-  (sections + cautions(taken)).join("\n")
+  (sections + notes_on(taken)).join("\n")
 }
 
 fn age_limit(taken: Survey) -> Text {
@@ -221,10 +221,11 @@ fn answer(mail: Mail, taken: Survey, overtaken: Set<Fingerprint>) -> Text {
 }
 
 // Points out signs that the numbers above may mislead. Young mail is as good a sign as any.
-pub fn cautions(taken: Survey) -> List<Text> {
+pub fn notes_on(taken: Survey) -> List<Text> {
+  signs = taken.signs
   var notes = List<Text>()
-  if taken.skipped_links.values().min_by(path_order) is some(path) {
-    count = taken.skipped_links.size.with_noun("link was", "links were")
+  if signs.skipped_links.values().min_by(path_order) is some(path) {
+    count = signs.skipped_links.size.with_noun("link was", "links were")
     notes.push("""
       Note: {count} skipped, such as {printf.replace_control_chars(path)}.
       If a link leads to mail, name it as a folder.
@@ -232,8 +233,8 @@ pub fn cautions(taken: Survey) -> List<Text> {
       """)
   }
 
-  if taken.guesses.first is some(rename) {
-    count = taken.guesses.count(taken.seen, taken.ledger).with_noun("message was", "messages were")
+  if signs.guesses.first is some(rename) {
+    count = signs.guesses.count(taken.seen, taken.ledger).with_noun("message was", "messages were")
     paths = printf.replace_control_chars("{rename.old_path} to {rename.new_path}")
     notes.push("""
       Note: {count} followed to an unrelated name, such as {paths}.
@@ -242,15 +243,15 @@ pub fn cautions(taken: Survey) -> List<Text> {
       """)
   }
 
-  if taken.extra_files > 0 {
+  if signs.extra_files > 0 {
     notes.push("""
-      Note: {taken.extra_files.with_noun("file was", "files were")} taken to be the same message as another file.
+      Note: {signs.extra_files.with_noun("file was", "files were")} taken to be the same message as another file.
       If each folder numbers its own messages, pass --names-per-folder.
 
       """)
   }
 
-  if taken.was_outrun {
+  if signs.was_outrun {
     notes.push("""
       Note: some names changed faster than they could be looked up.
       Those messages may be left out, or counted as arrivals or departures.
@@ -266,7 +267,7 @@ pub fn cautions(taken: Survey) -> List<Text> {
       If delivered mail is kept in these folders, name its folder with --sent.
 
       """)
-  } else if taken.have_folders_changed and messages.all(one => one.first == 0) {
+  } else if signs.have_folders_changed and messages.all(one => one.first == 0) {
     notes.push("""
       Note: the folders changed, though every listing had the same messages.
       Others may be passing them between listings, which a shorter --interval could show.

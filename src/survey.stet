@@ -1,29 +1,24 @@
 // Takes the listings, and keeps what they showed.
-import system { FileTime }
 import tasks
 import ./dating
-import ./guesses { Guesses }
 import ./hard_links
 import ./history { History }
 import ./ledger { Ledger }
 import ./listing { Headcount, Timing, headcount }
 import ./search { Search }
-import ./spool { Listing, SkippedLinks, Snapshot, Spool }
+import ./signs { Signs }
+import ./spool { Listing, Snapshot, Spool }
 
 pub type Survey {
   pub readonly seen: History = History(),
   pub readonly ledger: Ledger = Ledger(),
-  pub readonly guesses: Guesses = Guesses(),
+  pub readonly signs: Signs = Signs(),
   pub readonly searches: List<Search>,
   pub readonly older_than: Duration?,  // Younger mail in the spool is followed, but not counted.
   pub readonly has_finished_folders: Bool = false,
   pub readonly timings: List<Timing> = [],
   pub readonly headcounts: List<Headcount> = [],
   pub readonly ended: Moment,
-  pub readonly extra_files: Int = 0,  // The most files in a listing that shared another's message.
-  pub readonly have_folders_changed: Bool = false,
-  pub readonly was_outrun: Bool = false,  // Whether names ever changed too fast to be looked up.
-  pub readonly skipped_links: SkippedLinks = Map(),
 }
   claim @timings.size == @seen.listings
 
@@ -49,29 +44,12 @@ pub fn Survey.run(edit self, folders: Spool, listings: Int, pause: Duration) {
   }
 
   @has_finished_folders = folders.has_finished_folders()
-  var folder_times = Map<Text, FileTime>()
   for index in 0..listings {
     invariant Survey.record.calls.size == Spool.list.calls.size
 
     if index > 0 and tasks.sleep(pause) is not :woke { return }
     listing = folders.list()
-    Listing { spool: snapshot, finished, .. } = listing
-    ended = Clock.now()
-    if index > 0 and snapshot.folder_times != folder_times { @have_folders_changed = true }
-    folder_times = snapshot.folder_times
-    if snapshot.is_outrun or finished.is_outrun { @was_outrun = true }
-    for link, path in snapshot.skipped_links { @skipped_links[link] = path }
-    for link, path in finished.skipped_links { @skipped_links[link] = path }
-    @record(listing, ended)
-    @headcounts.push(@count_names(snapshot))
-    for edit search in @searches {
-      search.look_through(snapshot.found)
-      search.look_through(finished.found)
-    }
-
-    // Meeting a file's successor in a later sweep only shows that it has moved.
-    extra_files = @seen.count_extra(snapshot.found[..snapshot.first_sweep_size])
-    @extra_files = max(@extra_files, extra_files)
+    @record(listing, Clock.now())
   }
 }
 
@@ -95,13 +73,23 @@ fn Survey.record(edit self, listing: Listing, ended: Moment) {
 
   Listing { spool, finished, timing } = listing
   links = hard_links.find(listing)
-  @guesses.look_through(listing, links, @seen, @ledger)
+  @signs.look_through(listing, links, @seen, @ledger)
+
+  // Each of these needs those before it: the ledger looks for the spool's messages among the
+  // finished files, a date comes from the files of both, and an age comes from the date.
   record_spool(edit @seen, spool, ended)
   @ledger.record(edit @seen, spool.found, finished.found, finished.glimpses, ended)
   dating.date_arrivals(edit @seen, edit @ledger, listing, links, ended)
-  @ended = ended
   @timings.push(timing)
   if @older_than is some(min_age) { @seen.leave_out_young(min_age, @timings) }
+
+  @ended = ended
+  @headcounts.push(@count_names(spool))
+  @signs.count_extra_files(spool, @seen)
+  for edit search in @searches {
+    search.look_through(spool.found)
+    search.look_through(finished.found)
+  }
 }
 
 fn record_spool(edit seen: History, snapshot: Snapshot, ended: Moment) {
