@@ -50,7 +50,9 @@ pub fn date_arrivals(
     ledger.redate_others(by_hard_links(ledger.others, linked, ended))
   }
 
-  seen.redate(by_finished_mail(seen, ledger, listing.finished.found, ended))
+  finished = listing.finished.found
+  if finished.is_empty() and ledger.requeued.is_empty() { return }
+  seen.redate(by_finished_mail(seen, ledger, finished, ended))
 }
 
 // Step 1: each of `count` messages gets the earliest date among its files.

@@ -78,19 +78,13 @@ fn Visit.skip_link(edit self, name: Str) {
   @leave_out(name)
 }
 
-fn Progress.add_file(
-  edit self,
-  edit visit: Visit,
-  take name: Text,
-  file: Fingerprint,
-  naming: Naming,
-) {
+fn Progress.add_file(edit self, edit visit: Visit, name: Str, file: Fingerprint, naming: Naming) {
   position = @snapshot.found.size
+  visit.known[name] = position
+  visit.counted.fresh.push(position)
   id = naming.message_id(visit.folder, name)
   @snapshot.found.push(File { id, folder: visit.folder, name, fingerprint: file, role: visit.role })
   @has_news = true
-  visit.known[name] = position
-  visit.counted.fresh.push(position)
 }
 
 // The name stays unknown, so that it's looked up again if a later sweep reads it.

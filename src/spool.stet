@@ -203,8 +203,7 @@ type Entry =
 
 // `found` is none if the name has vanished. `role` is that of the folder that had it.
 fn Spool.classify(self, name: Str, found: Stat?, prefix: Prefix, role: Role) -> Entry {
-  path = "{prefix.from_named}{name}"
-  is_ignored = @ignores(path, is_folder: found?.kind == :folder)
+  is_ignored = @ignores(prefix, name, is_folder: found?.kind == :folder)
   stat = found else return if is_ignored { :ignored_and_gone } else { :gone }
   if is_ignored { return :not_mail }
   match stat.kind {
@@ -212,7 +211,7 @@ fn Spool.classify(self, name: Str, found: Stat?, prefix: Prefix, role: Role) -> 
     :folder if @is_listed_apart(stat, role) => :listed_apart
     :folder => :subfolder(Prefix {
       from_root: "{prefix.from_root}{name}/",
-      from_named: if @roles.has(identity(stat)) { "" } else { "{path}/" },
+      from_named: if @roles.has(identity(stat)) { "" } else { "{prefix.from_named}{name}/" },
     })
     :link if not @named_links.has(identity(stat)) => :link
     else => :not_mail
@@ -226,7 +225,9 @@ fn Spool.is_listed_apart(self, subfolder: Stat, parent: Role) -> Bool {
   own != :spool or parent != :spool
 }
 
-fn Spool.ignores(self, path: Str, is_folder: Bool) -> Bool {
+fn Spool.ignores(self, prefix: Prefix, name: Str, is_folder: Bool) -> Bool {
+  if @ignored.is_empty() { return false }  // This saves building a path for every file.
+  path = "{prefix.from_named}{name}"
   @ignored.any(pattern => pattern.matches(path, is_folder))
 }
 
