@@ -56,5 +56,5 @@ fn Guesses.add(edit self, file: File, old_path: Str) {
 
 // How many messages were followed in this way.
 pub fn Guesses.count(self, seen: History, ledger: Ledger) -> Size {
-  Set.of(@files.map(file => ledger.owner_of(seen, file))).size
+  Set.of(@files.map(file => ledger.owner_or_panic(seen, file))).size
 }

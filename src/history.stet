@@ -1,5 +1,5 @@
 // Follows each message from one listing to the next. Listings are numbered from 0.
-part aging, holding, tracing
+part adoption, aging, holding
 
 import ./dating { Dates, is_earliest }
 import ./listing { File, Fingerprint, Glimpses, Timing }

@@ -1,4 +1,11 @@
 // Keeps track of what became of each message.
+//
+// Mail is followed in two histories, which record the same listings. The spool's, called `seen`,
+// has each message that was ever listed in the spool, and the report's counts come from it. The
+// ledger's own, `others`, has the mail that was first listed in a sent or failed folder. One of
+// those that's later put in the spool is in both, and from then on it's the spool's.
+part outcomes, traces
+
 import ./dating { Dates }
 import ./history { History, Message }
 import ./listing { File, Fingerprint, Glimpses, Role }
@@ -7,9 +14,6 @@ pub type State = waiting | failed | sent | untraced
 
 // A message, by its index in the spool's history, or else among the ledger's others.
 pub type Mail = queued(Size) | other(Size)
-
-// The file that decided a message's state, in the last listing that found it finished.
-data Trace { role: Role, path: Text, listing: Size }
 
 pub type Ledger {
   // The mail that was finished when it was first listed. Here, "waiting" only means listed.
@@ -61,81 +65,46 @@ pub fn Ledger.record(
         and not @has_file(seen, mail, :failed, finished))
   }
 
-  // A file that was seen before stays with its message, so the others' files can't be adopted.
+  @find_owners(edit seen, waiting, finished, ended)
+
+  // The latest trace stands, so the glimpses go first, and give way to files that were looked up.
+  @keep_traces(seen, @glimpsed(seen, finished, glimpses))
+  @keep_traces(seen, finished)
+}
+
+spec fn Ledger.state_of(self, seen: History, file: File) -> State? {
+  if @owner(seen, file.fingerprint) is some(mail) { @state(seen, mail) } else { none }
+}
+
+// Gives each finished file to a message, in one history or the other.
+fn Ledger.find_owners(
+  edit self,
+  edit seen: History,
+  waiting: [File],
+  finished: [File],
+  ended: Moment,
+) {
+  // The spool's messages get the first pick, but a file that's already one of the others' stays so.
+  // The waiting files are passed too, to show which messages have a file in this listing.
   if not finished.is_empty() {
     seen.adopt(
       waiting + finished.filter(file => @owner(seen, file.fingerprint) is not some(:other(_)))
     )
   }
 
+  // What's left is the others'. Only once it's recorded can they all be looked for in the spool.
   @others.record(finished.filter(file => seen.owner(file.fingerprint) is none), ended)
   @find_requeued(seen, waiting)
+
+  // The files of those that were found there go to the spool's messages that they've become.
   for file in finished {
-    if @owner_of(seen, file.fingerprint) is :queued(index) { seen.give(file.fingerprint, index) }
+    if @owner_or_panic(seen, file.fingerprint) is :queued(index) {
+      seen.give(file.fingerprint, index)
+    }
   }
 
+  // This comes last, so that each of the spool's messages learns the names of all its files.
   seen.add_names(finished)
-  @keep_traces(seen, @glimpsed(seen, finished, glimpses))
-  @keep_traces(seen, finished)
-}
-
-// Gives new dates to the others that the latest listing was the first to have.
-pub fn Ledger.redate_others(edit self, dates: Dates) { @others.redate(dates) }
-
-spec fn Ledger.state_of(self, seen: History, file: File) -> State? {
-  if @owner(seen, file.fingerprint) is some(mail) { @state(seen, mail) } else { none }
-}
-
-// The message that a file belongs to, if it was ever listed.
-pub fn Ledger.owner(self, seen: History, fingerprint: Fingerprint) -> Mail? {
-  if seen.owner(fingerprint) is some(index) { return :queued(index) }
-  other = try @others.owner(fingerprint)
-  if @requeued.get(other) is some(index) { :queued(index) } else { :other(other) }
-}
-
-pub fn Ledger.owner_of(self, seen: History, listed: Fingerprint) -> Mail {
-  @owner(seen, listed) else panic("every listed file has a message")
-}
-
-pub fn Ledger.message(self, seen: History, mail: Mail) -> read Message {
-  match mail {
-    :queued(index) => seen.messages[index]
-    :other(index) => @others.messages[index]
-  }
-}
-
-// A name that was gone before it could be looked up stands for a file of the message that has its
-// id, unless a later sweep caught up with it.
-fn Ledger.glimpsed(self, seen: History, finished: [File], glimpses: Glimpses) -> List<File> {
-  claim every file in result {
-    glimpses.get(file.id)?.role == file.role and any message in seen.messages + @others.messages {
-      message.has_id(file.id) and message.file.fingerprint == file.fingerprint
-    }
-  }
-
-  var ids = Set.of(glimpses.keys()), files = List<File>()
-  for file in finished {
-    if glimpses.get(file.id)?.role == file.role { ids.swap_remove(file.id) }
-  }
-
-  (queued, others) = (seen.holders(ids, :any_name), @others.holders(ids, :any_name))
-  for id, glimpse in glimpses {
-    fingerprint = if queued.get(id) is some(index) {
-      seen.messages[index].file.fingerprint
-    } else {
-      @others.messages[others.get(id) else continue].file.fingerprint
-    }
-
-    files.push(File {
-      id,
-      folder: glimpse.folder,
-      name: glimpse.name,
-      fingerprint,
-      role: glimpse.role,
-    })
-  }
-
-  files
 }
 
 // One of the others has been put in the spool if its file is there, or an arrival has its id.
@@ -156,60 +125,26 @@ fn Ledger.find_requeued(edit self, seen: History, waiting: [File]) {
   }
 }
 
-// A failed file outranks a sent one, and otherwise the latest sighting stands.
-fn Ledger.keep_traces(edit self, seen: History, files: [File]) {
-  require @others.listings >= 1
-  claim every mail, trace in @traces {
-    (old @traces).get(mail) == trace
-      or (trace.listing == @others.listings - 1 and @has_file(seen, mail, trace.role, files))
+// Gives new dates to the others that the latest listing was the first to have.
+pub fn Ledger.redate_others(edit self, dates: Dates) { @others.redate(dates) }
+
+// The message that a file belongs to, if it was ever listed.
+pub fn Ledger.owner(self, seen: History, fingerprint: Fingerprint) -> Mail? {
+  if seen.owner(fingerprint) is some(index) { return :queued(index) }
+  other = try @others.owner(fingerprint)
+  if @requeued.get(other) is some(index) { :queued(index) } else { :other(other) }
+}
+
+// The same, for a file that's known to have been listed.
+pub fn Ledger.owner_or_panic(self, seen: History, listed: Fingerprint) -> Mail {
+  @owner(seen, listed) else panic("every listed file has a message")
+}
+
+pub fn Ledger.message(self, seen: History, mail: Mail) -> read Message {
+  match mail {
+    :queued(index) => seen.messages[index]
+    :other(index) => @others.messages[index]
   }
-
-  claim every file in files { @is_traced(seen, file, files) }
-
-  now = @others.listings - 1
-  for at, file in files {
-    invariant every _, trace in @traces { trace.listing <= now }
-    invariant every mail, trace in @traces {
-      (old @traces).get(mail) == trace
-        or (trace.listing == now and @has_file(seen, mail, trace.role, files))
-    }
-
-    invariant every earlier in files[..at] { @is_traced(seen, earlier, files) }
-
-    owner = @owner_of(seen, file.fingerprint)
-    if file.role != :failed and role_at(@traces.get(owner), now) == :failed { continue }
-    @traces[owner] = Trace { role: file.role, path: file.path(), listing: now }
-  }
-}
-
-// The file's message was traced in the latest listing: as failed, or else by one of these files.
-spec fn Ledger.is_traced(self, seen: History, file: File, files: [File]) -> Bool {
-  @owner(seen, file.fingerprint) is some(mail)
-    and role_at(@traces.get(mail), @others.listings - 1) is some(role)
-    and (role == :failed or (file.role != :failed and @has_file(seen, mail, role, files)))
-}
-
-spec fn Ledger.has_file(self, seen: History, mail: Mail, role: Role, files: [File]) -> Bool {
-  any file in files { file.role == role and @owner(seen, file.fingerprint) == mail }
-}
-
-// A folder of this role had a name with the message's id, which was gone before it was looked up.
-spec fn Ledger.was_glimpsed(
-  self,
-  seen: History,
-  mail: Mail,
-  role: Role,
-  glimpses: Glimpses,
-) -> Bool {
-  any id, glimpse in glimpses {
-    glimpse.role == role and any message in seen.messages + @others.messages {
-      message.has_id(id) and @owner(seen, message.file.fingerprint) == mail
-    }
-  }
-}
-
-fn role_at(trace: read Trace?, listing: Int) -> Role? {
-  if trace is some(last) and last.listing == listing { last.role } else { none }
 }
 
 // The state at the last listing.
@@ -257,61 +192,4 @@ pub fn Ledger.is_left_out(self, seen: History, mail: Mail) -> Bool {
   mail is :queued(index)
     and not seen.messages[index].is_counted()
     and @was_last_in_spool(seen, index)
-}
-
-pub data Tally { sent: Size, failed: Size, untraced: Size }
-
-pub data Outcomes {
-  departed: Tally,
-  // Those that finished after the first listing, and were never counted as waiting.
-  unseen: Tally,
-  failed_paths: List<Text>,
-}
-
-pub fn Ledger.outcomes(self, seen: History) -> Outcomes {
-  // Every departure is exactly one of sent, failed and untraced.
-  claim result.departed.sent + result.departed.failed + result.departed.untraced
-    == seen.messages.count(message => message.counted_from <= message.last < seen.listings - 1)
-
-  claim result.departed.sent == @count_queued(seen, :sent, seen.messages.size)
-  claim result.departed.failed == @count_queued(seen, :failed, seen.messages.size)
-  claim result.failed_paths.size == result.departed.failed + result.unseen.failed
-
-  var queued = List<Mail>(), unseen = List<Mail>()
-  for index, message in seen.messages {
-    invariant queued.count(mail => @state(seen, mail) == :sent) == @count_queued(seen, :sent, index)
-    invariant queued.count(mail => @state(seen, mail) == :failed)
-      == @count_queued(seen, :failed, index)
-
-    if message.is_counted() { queued.push(:queued(index)) } else { unseen.push(:queued(index)) }
-  }
-
-  for index, message in @others.messages {
-    if message.first > 0 and not @requeued.has(index) { unseen.push(:other(index)) }
-  }
-
-  failed = (queued + unseen).filter(mail => @state(seen, mail) == :failed)
-  Outcomes {
-    departed: @tally(seen, queued),
-    unseen: @tally(seen, unseen),
-    failed_paths: failed.map(mail => @path(seen, mail)),
-  }
-}
-
-// How many of the first `size` messages were counted as waiting, and are now in this state.
-spec fn Ledger.count_queued(self, seen: History, state: State, size: Int) -> Int {
-  range_list(0, size).count(index => {
-    seen.messages[index].is_counted() and @state(seen, :queued(index)) == state
-  })
-}
-
-fn Ledger.tally(self, seen: History, mail: [Mail]) -> Tally {
-  claim result.sent + result.failed + result.untraced
-    == mail.count(one => @state(seen, one) != :waiting)
-
-  Tally {
-    sent: mail.count(one => @state(seen, one) == :sent),
-    failed: mail.count(one => @state(seen, one) == :failed),
-    untraced: mail.count(one => @state(seen, one) == :untraced),
-  }
 }

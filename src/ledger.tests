@@ -253,7 +253,7 @@ fn check_outcomes(listings: [List<Held>], older_than: Duration?) {
   var known = Map<Int, Mail>(), queued = List<State>(), quick = List<State>()
   for at, listing in listings {
     for one in listing {
-      mail = ledger.owner_of(seen, one.file.fingerprint)
+      mail = ledger.owner_or_panic(seen, one.file.fingerprint)
       state = state_in(listings[listings.size - 1], one.number)
       expect ledger.state(seen, mail) == state
       if known.get(one.number) is some(earlier) {

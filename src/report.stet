@@ -190,7 +190,7 @@ pub fn answers(taken: Survey) -> Text {
   overtaken = Set.of(overtaking.passed_over(taken.seen).map(one => one.message.file.fingerprint))
   var text = ""
   for search in taken.searches {
-    owners = search.hits.map(hit => taken.ledger.owner_of(taken.seen, hit))
+    owners = search.hits.map(hit => taken.ledger.owner_or_panic(taken.seen, hit))
     found = Set.of(owners.filter(mail => not taken.ledger.is_left_out(taken.seen, mail)))
     if found.is_empty() {
       text.add("{printf.replace_control_chars(search.text)}: not found\n")
