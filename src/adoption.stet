@@ -10,7 +10,7 @@ pub fn History.owner(self, fingerprint: Fingerprint) -> Size? {
 
 // Whether the file belongs to a message that the latest listing counts as waiting.
 pub spec fn History.is_in_latest(self, file: File) -> Bool {
-  @owner(file.fingerprint) is some(index) and @messages[index].last == @listings - 1
+  @owner(file.fingerprint) is some(index) and @messages[index].last == @latest()
 }
 
 // Finished files were added, and no message has arrived, departed, been retried or changed its age.
@@ -38,7 +38,7 @@ pub fn History.adopt(edit self, listed: [File]) {
   claim @extends(old self)
 
   // Where messages share an id, those that have no file get the first pick.
-  matching.follow_rewrites(edit @owners, @messages, listed, @listings - 1)
+  matching.follow_rewrites(edit @owners, @messages, listed, @latest())
   var ids = Set<Text>()
   for file in listed {
     if not @owners.has(file.fingerprint) { ids.add(file.id) }
@@ -56,7 +56,7 @@ pub fn History.add_names(edit self, finished: [File]) {
 
   for file in finished {
     owner = @owners.get(file.fingerprint) else continue
-    if @messages[owner].last + 1 < @listings { @messages[owner].other_ids.clear() }
+    if @messages[owner].last < @latest() { @messages[owner].other_ids.clear() }
   }
 
   for file in finished {

@@ -10,14 +10,14 @@ pub fn History.leave_out_young(edit self, min_age: Duration, timings: [Timing]) 
 
   // A message that's counted stays so, and nothing else about any message changes.
   claim every index, before in old @messages {
-    spec latest = @listings - 1
+    spec latest = @latest()
     spec is_young = before.counted_from == latest and not before.is_of_age(min_age, timings, latest)
     @messages[index]
       == Message { ..before, counted_from: if is_young { @listings } else { before.counted_from } }
   }
 
   // A missing message ages too, since it may come back.
-  now = @listings - 1
+  now = @latest()
   for edit message in @messages {
     if message.counted_from == now
         and message.is_younger_than(min_age, timings[message.first], timings[now]) {

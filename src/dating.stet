@@ -36,7 +36,7 @@ pub fn date_arrivals(
   // Each arrival is left with what step 3 makes of a date that's no later than step 1's.
   claim every index, before in old seen.messages {
     spec written = seen.messages[index].written
-    before.first != seen.listings - 1 or any had: Moment? {
+    before.first != seen.latest() or any had: Moment? {
       (if before.written is some(date) { is_by(had, date) })
         and is_dated_by_finished(written, had, index, seen, ledger, listing.finished.found, ended)
     }
@@ -82,7 +82,7 @@ fn by_hard_links(history: History, linked: Map<Fingerprint, Moment>, ended: Mome
 // Step 3: an arrival that an earlier listing found finished has the date that it had then. Any
 // other's goes back to the earliest among its sent and failed files.
 fn by_finished_mail(seen: History, ledger: Ledger, finished: [File], ended: Moment) -> Dates {
-  spec now = seen.listings - 1
+  spec now = seen.latest()
   claim result.size == seen.messages.size
   claim every index, message in seen.messages {
     message.first != now
@@ -151,15 +151,15 @@ fn linked_dates(listing: Listing, links: HardLinks) -> Map<Fingerprint, Moment> 
 // it was taken for several of them, that's the oldest of those that were listed first. They're
 // compared at their youngest, so that a known date wins over an unknown one.
 fn returned_mail(seen: History, ledger: Ledger) -> Map<Size, Size> {
-  claim every index, other in result { has_returned(ledger, other, index, seen.listings - 1) }
+  claim every index, other in result { has_returned(ledger, other, index, seen.latest()) }
   claim every other, index in ledger.requeued {
     result.has(index)
-      or seen.messages[index].first != seen.listings - 1
-      or not has_returned(ledger, other, index, seen.listings - 1)
+      or seen.messages[index].first != seen.latest()
+      or not has_returned(ledger, other, index, seen.latest())
   }
 
   var returned = Map<Size, Size>()
-  now = seen.listings - 1
+  now = seen.latest()
   others = ledger.others.messages
   for other, index in ledger.requeued {
     if seen.messages[index].first != now or others[other].first == now { continue }
@@ -186,7 +186,7 @@ spec fn is_dated_by_finished(
   finished: [File],
   ended: Moment,
 ) -> Bool {
-  now = seen.listings - 1
+  now = seen.latest()
   if any other, _ in ledger.requeued { has_returned(ledger, other, index, now) } {
     any other, _ in ledger.requeued {
       has_returned(ledger, other, index, now) and written == ledger.others.messages[other].written

@@ -52,6 +52,13 @@ pub type History {
 
 pub fn History.new() -> History { History {} }
 
+// The number of the latest listing, which is -1 until there has been one.
+pub fn History.latest(self) -> Int {
+  claim result + 1 == @listings
+
+  @listings - 1
+}
+
 // Adds the next listing, which ended at the time `ended`.
 pub fn History.record(edit self, found: [File], ended: Moment) {
   spec known = old @messages.size
@@ -178,10 +185,10 @@ pub fn History.redate(edit self, dates: Dates) {
   require dates.size == @messages.size
   claim @is_redated(old self)
   claim every index, message in @messages {
-    message.first != @listings - 1 or message.written == dates[index]
+    message.first != @latest() or message.written == dates[index]
   }
 
-  set_dates(edit @messages, dates, @listings - 1)
+  set_dates(edit @messages, dates, @latest())
 }
 
 fn set_dates(edit messages: List<Message>, dates: Dates, now: Int) {
@@ -198,7 +205,7 @@ fn set_dates(edit messages: List<Message>, dates: Dates, now: Int) {
 pub spec fn History.is_redated(self, before: History) -> Bool {
   @listings == before.listings
     and identical(@owners, before.owners)
-    and has_only_dated(@messages, before.messages, @listings - 1)
+    and has_only_dated(@messages, before.messages, @latest())
 }
 
 spec fn has_only_dated(after: [Message], before: [Message], now: Int) -> Bool {
@@ -261,12 +268,12 @@ pub fn History.add_glimpses(edit self, glimpses: Glimpses) {
   // If a known message has a name's id, a message with that id is waiting.
   claim every before in old @messages {
     not glimpses.has(before.file.id)
-      or any one in @messages { one.file.id == before.file.id and one.last == @listings - 1 }
+      or any one in @messages { one.file.id == before.file.id and one.last == @latest() }
   }
 
   // Nothing else changes, and no age does.
   claim every index, before in old @messages {
-    is_glimpsed_or_left(before, @messages[index], glimpses, @listings - 1)
+    is_glimpsed_or_left(before, @messages[index], glimpses, @latest())
   }
 
   if glimpses.is_empty() { return }
@@ -274,7 +281,7 @@ pub fn History.add_glimpses(edit self, glimpses: Glimpses) {
   // A glimpse stands in for the file that a message is shown under, so it has to have that one's
   // id.
   holders = @holders(Set.of(glimpses.keys()), :shown_name)
-  keep_holders(edit @messages, holders, glimpses, @listings - 1)
+  keep_holders(edit @messages, holders, glimpses, @latest())
 }
 
 spec fn is_glimpsed_or_left(

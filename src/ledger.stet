@@ -53,7 +53,7 @@ pub fn Ledger.record(
 
   // No message is called sent or failed unless this listing found it in such a folder.
   claim every mail, trace in @traces {
-    trace.listing < seen.listings - 1
+    trace.listing < seen.latest()
       or @has_file(seen, mail, trace.role, finished)
       or @was_glimpsed(seen, mail, trace.role, glimpses)
   }
@@ -67,7 +67,7 @@ pub fn Ledger.record(
 
   @find_owners(edit seen, waiting, finished, ended)
 
-  // The latest trace stands, so the glimpses go first, and give way to files that were looked up.
+  // Among equals the last trace stands, so the glimpses go first, and give way to real files.
   @keep_traces(seen, @glimpsed(seen, finished, glimpses))
   @keep_traces(seen, finished)
 }
@@ -84,6 +84,8 @@ fn Ledger.find_owners(
   finished: [File],
   ended: Moment,
 ) {
+  claim seen.extends(old seen)
+
   // The spool's messages get the first pick, but a file that's already one of the others' stays so.
   // The waiting files are passed too, to show which messages have a file in this listing.
   if not finished.is_empty() {
@@ -115,7 +117,7 @@ fn Ledger.find_requeued(edit self, seen: History, waiting: [File]) {
     index = seen.owner(file.fingerprint) else panic("the spool's files have been recorded")
     if @others.owner(file.fingerprint) is some(other) {
       _ = @requeued.get_or_insert(other, index)
-    } else if seen.messages[index].first == seen.listings - 1 {
+    } else if seen.messages[index].first == seen.latest() {
       arrivals[file.id] = index
     }
   }
@@ -150,14 +152,14 @@ pub fn Ledger.message(self, seen: History, mail: Mail) -> read Message {
 // The state at the last listing.
 pub fn Ledger.state(self, seen: History, mail: Mail) -> State {
   claim (result == :waiting)
-    == (mail is :queued(index) and seen.messages[index].last == seen.listings - 1)
+    == (mail is :queued(index) and seen.messages[index].last == seen.latest())
   claim if result is :sent | :failed {
     @traces.get(mail) is some(trace)
-      and trace.listing == seen.listings - 1
+      and trace.listing == seen.latest()
       and trace.role == if result == :sent { Role.sent } else { Role.failed }
   }
 
-  now = seen.listings - 1
+  now = seen.latest()
   if mail is :queued(index) and seen.messages[index].last == now { return :waiting }
   match role_at(@traces.get(mail), now) {
     some(:failed) => :failed
@@ -186,7 +188,7 @@ pub fn Ledger.is_left_out(self, seen: History, mail: Mail) -> Bool {
 
   // A message that's in the spool is shown just when it's counted as waiting.
   claim if mail is :queued(index) and @state(seen, mail) == :waiting {
-    result != seen.messages[index].is_waiting(seen.listings - 1)
+    result != seen.messages[index].is_waiting(seen.latest())
   }
 
   mail is :queued(index)

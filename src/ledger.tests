@@ -336,7 +336,7 @@ test "a file that could be any of several messages is the oldest's, in any order
     seen.add_glimpses(Map.of_pairs([("m", Glimpse { folder: "spool", name: "m" })]))
   }
 
-  waiting = seen.messages.filter(message => message.last == seen.listings - 1)
+  waiting = seen.messages.filter(message => message.last == seen.latest())
   expect waiting.map(message => message.written?.seconds()) == [dates.min().map(date => Int(date))]
 }
 

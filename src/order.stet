@@ -61,7 +61,7 @@ fn waits_in(seen: History) -> List<Wait> {
     // A message with no date has no sure place in line, so it's no evidence.
     if not message.is_counted() or message.written is none { continue }
     last = message.counted_retries().first().map(listing => listing - 1) else message.last
-    is_taken = last < seen.listings - 1
+    is_taken = last < seen.latest()
     waits.push(Wait {
       first: message.counted_from,
       last,

@@ -14,7 +14,7 @@ pub data Outcomes {
 pub fn Ledger.outcomes(self, seen: History) -> Outcomes {
   // Every departure is exactly one of sent, failed and untraced.
   claim result.departed.sent + result.departed.failed + result.departed.untraced
-    == seen.messages.count(message => message.counted_from <= message.last < seen.listings - 1)
+    == seen.messages.count(message => message.counted_from <= message.last < seen.latest())
 
   claim result.departed.sent == @count_queued(seen, :sent, seen.messages.size)
   claim result.departed.failed == @count_queued(seen, :failed, seen.messages.size)

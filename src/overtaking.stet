@@ -28,7 +28,7 @@ spec fn overtakers_of(message: Message, seen: History) -> [Int] {
 }
 
 spec fn is_passed_over(message: Message, seen: History) -> Bool {
-  message.last == seen.listings - 1 and overtakers_of(message, seen).count(count => count > 0) >= 2
+  message.last == seen.latest() and overtakers_of(message, seen).count(count => count > 0) >= 2
 }
 
 spec fn is_true_of(one: PassedOver, seen: History) -> Bool {
@@ -57,7 +57,7 @@ proof fn an_overtaker_has_left(message: Message, seen: History) {
 // Returns the worst cases first.
 pub fn passed_over(seen: History) -> List<PassedOver> {
   require seen.listings >= 1
-  claim every one in result { one.message.last == seen.listings - 1 and one.intervals >= 2 }
+  claim every one in result { one.message.last == seen.latest() and one.intervals >= 2 }
 
   // Those that are reported are just the ones that were passed over, with their true counts.
   claim every one in result { is_true_of(one, seen) }
@@ -81,7 +81,7 @@ pub fn passed_over(seen: History) -> List<PassedOver> {
 
     invariant found.size == seen.messages[..at].count(earlier => is_passed_over(earlier, seen))
 
-    if message.last != seen.listings - 1 { continue }
+    if message.last != seen.latest() { continue }
     own = at_youngest(message)
     younger = List.filled_by(departures.size, listing => {
       if message.is_waiting(listing) { count_above(departures[listing], own) } else { 0 }

@@ -260,7 +260,7 @@ pub fn notes_on(taken: Survey) -> List<Text> {
   }
 
   messages = taken.seen.messages
-  if messages.any(one => one.last < taken.seen.listings - 1) { return notes }
+  if messages.any(one => one.last < taken.seen.latest()) { return notes }
   if messages.any(one => not one.retried_at.is_empty()) {
     notes.push("""
       Note: messages were moved or changed, but none left.

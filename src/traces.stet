@@ -40,15 +40,15 @@ fn Ledger.glimpsed(self, seen: History, finished: [File], glimpses: Glimpses) ->
 
 // A failed file outranks a sent one, and otherwise the latest sighting stands.
 fn Ledger.keep_traces(edit self, seen: History, files: [File]) {
-  require @others.listings >= 1
+  require seen.listings >= 1, seen.listings == @others.listings
   claim every mail, trace in @traces {
     (old @traces).get(mail) == trace
-      or (trace.listing == @others.listings - 1 and @has_file(seen, mail, trace.role, files))
+      or (trace.listing == seen.latest() and @has_file(seen, mail, trace.role, files))
   }
 
   claim every file in files { @is_traced(seen, file, files) }
 
-  now = @others.listings - 1
+  now = seen.latest()
   for at, file in files {
     invariant every _, trace in @traces { trace.listing <= now }
     invariant every mail, trace in @traces {
@@ -67,7 +67,7 @@ fn Ledger.keep_traces(edit self, seen: History, files: [File]) {
 // The file's message was traced in the latest listing: as failed, or else by one of these files.
 spec fn Ledger.is_traced(self, seen: History, file: File, files: [File]) -> Bool {
   @owner(seen, file.fingerprint) is some(mail)
-    and role_at(@traces.get(mail), @others.listings - 1) is some(role)
+    and role_at(@traces.get(mail), seen.latest()) is some(role)
     and (role == :failed or (file.role != :failed and @has_file(seen, mail, role, files)))
 }
 
