@@ -30,6 +30,21 @@ fn rename(from: Path, to: Path) {
   main_host().run_function(() => io.rename(from, to) catch e { panic("{e}") })
 }
 
+fn make_link(target: Path, at: Path) {
+  main_host().run_function(() => file_details.make_symlink(target, at) catch e { panic("{e}") })
+}
+
+// A date that's too far ahead to give a message an age.
+const far_future = 1 << 33
+
+// Dates a file this many seconds after 1970.
+fn set_date(path: Str, seconds: Int) {
+  date = FileTime.from_seconds(seconds)
+  main_host().run_function(() => {
+    file_details.set_times(system.any_path(path), date, date) catch e { panic("{e}") }
+  })
+}
+
 fn finish(from: Int, to: Int, folder: Path) {
   for number in from..to {
     name = path_of(number).trim_prefix("spool/")
@@ -55,6 +70,29 @@ fn survey_while(options: Str, mailer: fn(Int)) -> HostProcess {
   }
 
   process
+}
+
+// Surveys these files while nothing happens to them, and returns what's printed.
+fn answers_for(options: Str, paths: [Str]) -> Text {
+  for path in paths { write_file(path, "mail {path}") }
+  result = run_command("-n 2 -i 10ms {options}")
+  expect (result.exit_code, result.stderr) == (0, "")
+  result.stdout
+}
+
+// The rows of the report's table of counts, with one space between their cells.
+fn table_rows(output: Str) -> List<Text> {
+  counts = output.split_text("\n\n")
+      .first_where(section => section.trim().starts_with("Time")) else {
+    panic("the report has a table")
+  }
+
+  counts.lines()[1..].map(line => line.words().list().join(" "))
+}
+
+// Each interval's row, without its time.
+fn interval_counts(output: Str) -> List<Text> {
+  table_rows(output)[1..].map(row => row.words().list()[1..].join(" "))
 }
 
 test "the report on a draining queue with one failing message" with scenarios {
@@ -163,7 +201,7 @@ test "the printed counts are the mailer's, and only a shrinking queue gets a tim
       counts.push(written - sent)
     }).stdout()
 
-    rows = output.lines().map(line => line.words().list().join(" "))
+    rows = table_rows(output)
     for turn, count in counts {
       expect rows.has("{turn + 1}0s {arrivals[turn]} {departures[turn]} 0 {count}")
     }
@@ -213,10 +251,7 @@ test "a late arrival that's dated in the future is passed over with an unknown a
     process = start_command("-n 5 -i 10s spool")
     wait(5s)
     write_file("spool/stuck", "mail")
-    main_host().run_function(() => {
-      future = FileTime.from_seconds(1 << 33)
-      file_details.set_times("spool/stuck", future, future) catch e { panic("{e}") }
-    })
+    set_date("spool/stuck", far_future)
 
     for turn in 0..3 {
       wait(10s)
@@ -392,8 +427,8 @@ test "a rewrite in the middle of a listing is one retry, and no shared name" wit
       main_host().set_disk_fault(:ok)
     }).stdout()
 
-    rows = output.lines()[4..7].map(line => line.words().list()[1..].join(" "))
-    expect rows == ["0 0 1 2", "0 0 0 2", "0 0 0 2"]
+    expect output.starts_with("Not draining: the queue went from 2 to 2")
+    expect interval_counts(output) == ["0 0 1 2", "0 0 0 2", "0 0 0 2"]
     expect not output.contains("taken to be the same message")
   })
 }
@@ -502,14 +537,6 @@ test "mail that fails unseen doesn't stop a queue from draining" with scenarios 
 
     expect output.starts_with("Draining") and output.contains("Failed during the survey: 3.\n\n")
   })
-}
-
-// Surveys these files while nothing happens to them, and returns what's printed.
-fn answers_for(options: Str, paths: [Str]) -> Text {
-  for path in paths { write_file(path, "mail {path}") }
-  result = run_command("-n 2 -i 10ms {options}")
-  expect (result.exit_code, result.stderr) == (0, "")
-  result.stdout
 }
 
 test "each text is answered in turn, and a number is only found whole" with scenarios {
@@ -663,10 +690,7 @@ test "a message that's put back is answered once, and found by its failed name" 
 test "an answer has one line, and no age if it's dated in the future" with scenarios {
   with_tool(() => {
     write_file("spool/two\nlines", "mail")
-    main_host().run_function(() => {
-      future = FileTime.from_seconds(1 << 33)
-      file_details.set_times("spool/two\nlines", future, future) catch e { panic("{e}") }
-    })
+    set_date("spool/two\nlines", far_future)
 
     expect run_command("spool --names-per-folder --find two --find spool").stdout
       == "spool/two\u{fffd}lines: waiting, age unknown, retries seen: 0\nspool: not found\n"
@@ -846,11 +870,7 @@ test "a message that comes of age shows its whole age, but only what happened si
       // Mail of an unknown age is counted at once, and each one leaves in the next interval.
       if turn > 0 { deliver(turn - 1, turn) }
       enqueue(turn, turn + 1)
-      main_host().run_function(() => {
-        future = FileTime.from_seconds((1 << 33) + turn)  // Or they'd be one unchanged file.
-        name = path_of(turn).trim_prefix("spool/")
-        file_details.set_times("spool/{name}", future, future) catch e { panic("{e}") }
-      })
+      set_date(path_of(turn), far_future + turn)  // Or they'd be one unchanged file.
     }).stdout()
 
     expect output.ends_with(ending)
@@ -868,8 +888,8 @@ test "setting the date back neither drops late mail nor stops young mail from ag
       main_host().move_clock(0s - 1h)
     }).stdout()
 
-    rows = output.lines()[4..8].map(line => line.words().list().join(" "))
-    expect rows == ["0s 1", "10s 0 0 0 1", "20s 1 0 0 2", "30s 0 0 0 2"]
+    expect output.contains("counted.\nNot draining: the queue grew from 1 to 2 in 30s.\n\nTime")
+    expect table_rows(output) == ["0s 1", "10s 0 0 0 1", "20s 1 0 0 2", "30s 0 0 0 2"]
   })
 }
 
@@ -952,8 +972,8 @@ test "failed mail that's put back is a late arrival, even if its old file has go
       else => {}
     }).stdout()
 
-    rows = output.lines()[5..8].map(line => line.words().list()[1..].join(" "))
-    expect rows == ["0 0 0 0", "1 0 0 1", "0 0 0 1"]
+    expect output.contains("counted.\nNot draining: the queue grew from 0 to 1 in 30s.\n\nTime")
+    expect interval_counts(output) == ["0 0 0 0", "1 0 0 1", "0 0 0 1"]
   })
 }
 
@@ -1019,10 +1039,7 @@ test "patterns begin at a named subfolder, however it's spelled" with scenarios 
 fn copy_orders(from: Int, to: Int) {
   for number in from..to {
     write_file("spool/order-{number}.eml", "mail")
-    main_host().run_function(() => {
-      date = FileTime.from_seconds(1000)
-      file_details.set_times("spool/order-{number}.eml", date, date) catch e { panic("{e}") }
-    })
+    set_date("spool/order-{number}.eml", 1000)
   }
 }
 
@@ -1090,10 +1107,6 @@ test "a survey with nothing to note answers quietly" with scenarios {
 
       """
   })
-}
-
-fn make_link(target: Path, at: Path) {
-  main_host().run_function(() => file_details.make_symlink(target, at) catch e { panic("{e}") })
 }
 
 const link_note = """
