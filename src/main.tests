@@ -6,7 +6,7 @@ import server/scenarios {
   CommandResult, HostProcess, main_host, remove_file, run_command, start_command, wait, write_file,
 }
 
-fn with_tool(scene: fn()) {
+pub fn with_tool(scene: fn()) {
   scenarios.run(
     main,
     autostart: false,
@@ -16,17 +16,17 @@ fn with_tool(scene: fn()) {
 }
 
 // The names say nothing of the messages' ages.
-fn path_of(number: Int) -> Text { "spool/order-{(number * 37 % 101).zero_pad(3)}.eml" }
+pub fn path_of(number: Int) -> Text { "spool/order-{(number * 37 % 101).zero_pad(3)}.eml" }
 
-fn enqueue(from: Int, to: Int) {
+pub fn enqueue(from: Int, to: Int) {
   for number in from..to { write_file(path_of(number), "mail") }
 }
 
-fn deliver(from: Int, to: Int) {
+pub fn deliver(from: Int, to: Int) {
   for number in from..to { remove_file(path_of(number)) }
 }
 
-fn rename(from: Path, to: Path) {
+pub fn rename(from: Path, to: Path) {
   main_host().run_function(() => io.rename(from, to) catch e { panic("{e}") })
 }
 
@@ -35,17 +35,17 @@ fn make_link(target: Path, at: Path) {
 }
 
 // A date that's too far ahead to give a message an age.
-const far_future = 1 << 33
+pub const far_future = 1 << 33
 
 // Dates a file this many seconds after 1970.
-fn set_date(path: Str, seconds: Int) {
+pub fn set_date(path: Str, seconds: Int) {
   date = FileTime.from_seconds(seconds)
   main_host().run_function(() => {
     file_details.set_times(system.any_path(path), date, date) catch e { panic("{e}") }
   })
 }
 
-fn finish(from: Int, to: Int, folder: Path) {
+pub fn finish(from: Int, to: Int, folder: Path) {
   for number in from..to {
     name = path_of(number).trim_prefix("spool/")
     rename("spool/{name}", "{folder}/{name}")
@@ -53,7 +53,7 @@ fn finish(from: Int, to: Int, folder: Path) {
 }
 
 // Queues a message a minute.
-fn build_backlog(count: Int) {
+pub fn build_backlog(count: Int) {
   for number in 0..count {
     enqueue(number, number + 1)
     wait(1m)
@@ -61,7 +61,7 @@ fn build_backlog(count: Int) {
 }
 
 // Takes four listings, ten seconds apart, and calls `mailer` in the middle of each interval.
-fn survey_while(options: Str, mailer: fn(Int)) -> HostProcess {
+pub fn survey_while(options: Str, mailer: fn(Int)) -> HostProcess {
   process = start_command("-n 4 -i 10s {options}")
   wait(5s)
   for interval in 0..3 {
@@ -73,7 +73,7 @@ fn survey_while(options: Str, mailer: fn(Int)) -> HostProcess {
 }
 
 // Surveys these files while nothing happens to them, and returns what's printed.
-fn answers_for(options: Str, paths: [Str]) -> Text {
+pub fn answers_for(options: Str, paths: [Str]) -> Text {
   for path in paths { write_file(path, "mail {path}") }
   result = run_command("-n 2 -i 10ms {options}")
   expect (result.exit_code, result.stderr) == (0, "")
@@ -81,7 +81,7 @@ fn answers_for(options: Str, paths: [Str]) -> Text {
 }
 
 // The rows of the report's table of counts, with one space between their cells.
-fn table_rows(output: Str) -> List<Text> {
+pub fn table_rows(output: Str) -> List<Text> {
   counts = output.split_text("\n\n")
       .first_where(section => section.trim().starts_with("Time")) else {
     panic("the report has a table")
@@ -91,177 +91,8 @@ fn table_rows(output: Str) -> List<Text> {
 }
 
 // Each interval's row, without its time.
-fn interval_counts(output: Str) -> List<Text> {
+pub fn interval_counts(output: Str) -> List<Text> {
   table_rows(output)[1..].map(row => row.words().list()[1..].join(" "))
-}
-
-test "the report on a draining queue with one failing message" with scenarios {
-  sim.set_max_delay(0ms)  // The report shows measured times.
-  with_tool(() => {
-    build_backlog(30)
-    process = survey_while("spool", turn => {
-      deliver(1 + turn * 5, 6 + turn * 5)
-      enqueue(30 + turn * 2, 32 + turn * 2)
-      remove_file(if turn == 0 { path_of(0) } else { "{path_of(0)}.retry{turn}" })
-      write_file("{path_of(0)}.retry{turn + 1}", "mail, tried again")
-    })
-
-    expect process.exit_code() == 0
-    expect process.stdout() == """
-      Draining: the queue fell from 30 to 21 in 30s.
-      At that rate it will be empty in about 1m 10s.
-
-      Time  Arrived  Departed  Retried  Waiting
-        0s                                   30
-       10s        2         5        1       27
-       20s        2         5        1       24
-       30s        2         5        1       21
-
-      Arrivals:    12.0 a minute (6 seen)
-      Departures:  30.0 a minute (15 seen)
-      Retries:     6.0 a minute (3 seen)
-      These leave out any message that came and went between two listings.
-
-      Service order: oldest first.
-        oldest first fits 100% of 85 pairs
-        newest first fits 0% of 85 pairs
-        alphabetically first fits 48% of 85 pairs
-
-      Passed over: 1 message keeps being overtaken.
-      Overtaken by  Intervals  Retries      Age  Message
-                15     3 of 3        3  30m 30s  spool/order-000.eml.retry3
-
-      """
-  })
-}
-
-test "a slow listing is timed by the clock, at its middle" with scenarios {
-  sim.set_max_delay(0ms)
-  with_tool(() => {
-    enqueue(0, 30)
-    process = start_command("-n 4 -i 10s spool")
-    wait(15s)
-    deliver(0, 5)
-
-    // The third listing begins at 20s and ends at 40s, so the fourth is at 50s. A stalled call
-    // resumes a little late, so it's the pause that sets the end.
-    main_host().set_disk_fault(:stalled("spool"))
-    wait(10s)
-    main_host().pause(15s)
-    main_host().set_disk_fault(:ok)
-    wait(20s)
-    deliver(5, 10)
-    expect process.wait_for_exit(1m) == 0
-    expect process.stdout().starts_with("""
-      Draining: the queue fell from 30 to 20 in 50s.
-      At that rate it will be empty in about 1m 40s.
-
-      Time  Arrived  Departed  Retried  Waiting
-        0s                                   30
-       10s        0         0        0       30
-       30s        0         5        0       25
-       50s        0         5        0       20
-
-      Arrivals:    0.0 a minute (0 seen)
-      Departures:  12.0 a minute (10 seen)
-      """)
-  })
-}
-
-test "setting the date changes no rate, and makes no message younger than the survey"
-    with scenarios {
-  sim.set_max_delay(0ms)
-  with_tool(() => {
-    build_backlog(9)
-    output = survey_while("spool --top 1", turn => {
-      deliver(1 + turn, 2 + turn)
-      if turn == 1 { main_host().move_clock(0s - 1h) }
-    }).stdout()
-
-    expect output.starts_with("Draining: the queue fell from 9 to 6 in 30s.\n")
-    expect output.contains("Departures:  6.0 a minute (3 seen)\n")
-    expect output.ends_with("3 of 3        0  30s  spool/order-000.eml\n")
-  })
-}
-
-type Few = Int where 0 <= it <= 3
-
-test "the printed counts are the mailer's, and only a shrinking queue gets a time" (
-  arrivals: [Few; 3],
-  departures: [Few; 3],
-) with scenarios {
-  with_tool(() => {
-    enqueue(0, 9)
-    var written = 9, sent = 0, counts = List<Int>()
-    output = survey_while("spool", turn => {
-      deliver(sent, sent + departures[turn])
-      enqueue(written, written + arrivals[turn])
-      sent += departures[turn]
-      written += arrivals[turn]
-      counts.push(written - sent)
-    }).stdout()
-
-    rows = table_rows(output)
-    for turn, count in counts {
-      expect rows.has("{turn + 1}0s {arrivals[turn]} {departures[turn]} 0 {count}")
-    }
-
-    expect output.contains("will be empty") == (0 < counts[2] < min(9, counts[1]))
-  })
-}
-
-test "each way of not draining is named" with scenarios {
-  (arrivals, departures, headline) = each(
-    (0, 0, "Not draining: the queue went from 3 to 3 in 30s."),
-    (1, 0, "Not draining: the queue grew from 3 to 4 in 30s."),
-    (0, 1, "Not draining: the queue fell from 3 to 2 in 30s, but has stopped shrinking."),
-    (0, 3, "Empty: the queue went from 3 to 0 in 30s."),
-  )
-
-  with_tool(() => {
-    enqueue(0, 3)
-    process = survey_while("spool", turn => if turn == 0 {
-      enqueue(3, 3 + arrivals)
-      deliver(0, departures)
-    })
-
-    expect process.stdout().starts_with("{headline}\n\n")
-  })
-}
-
-test "a newest-first mailer starves the backlog" with scenarios {
-  with_tool(() => {
-    write_file("spool/two\nlines", "mail")
-    wait(1m)
-    build_backlog(20)
-    output = survey_while("spool --top 1", turn => {
-      if turn > 0 { deliver(15 + turn * 5, 20 + turn * 5) }
-      enqueue(20 + turn * 5, 25 + turn * 5)
-    }).stdout()
-
-    expect output.contains("Service order: newest first.\n")
-    expect output.contains("This counts messages that never moved")
-    expect output.contains("Passed over: 21 messages keep being overtaken.\n")
-    expect output.ends_with("spool/two\u{fffd}lines\nand 20 more (see --top)\n")
-  })
-}
-
-test "a late arrival that's dated in the future is passed over with an unknown age" with scenarios {
-  with_tool(() => {
-    process = start_command("-n 5 -i 10s spool")
-    wait(5s)
-    write_file("spool/stuck", "mail")
-    set_date("spool/stuck", far_future)
-
-    for turn in 0..3 {
-      wait(10s)
-      enqueue(turn, turn + 1)
-      if turn > 0 { deliver(turn - 1, turn) }
-    }
-
-    expect process.wait_for_exit(1m) == 0
-    expect process.stdout().ends_with(" 2     2 of 3        0  unknown  spool/stuck\n")
-  })
 }
 
 test "the options say which files are messages" with scenarios {
@@ -386,19 +217,6 @@ test "delivered mail that's kept in the spool gets a note, until it's named or i
   })
 }
 
-test "a message that's renamed to look like another's retry hasn't departed" with scenarios {
-  with_tool(() => {
-    for name in ["a", "b", "c"] { write_file("spool/{name}.eml", "mail") }
-    output = survey_while("spool", turn => if turn == 2 {
-      rename("spool/a.eml", "spool/b.eml.retry1")
-    }).stdout()
-
-    expect output.starts_with("Not draining: the queue went from 3 to 3 in 30s.\n\n")
-    expect output.contains("Departures:  0.0 a minute (0 seen)\nRetries:     2.0 a minute (1 seen)")
-    expect not output.contains("taken to be the same message")
-  })
-}
-
 test "a name that two folders share gets a note" with scenarios {
   with_tool(() => {
     for shop in ["north", "south"] { write_file("spool/{shop}/1001.eml", "mail") }
@@ -411,131 +229,6 @@ test "the note on a shared name stays after one of the files has gone" with scen
     for shop in ["north", "south"] { write_file("spool/{shop}/1001.eml", "mail") }
     process = survey_while("spool", turn => if turn == 0 { remove_file("spool/north/1001.eml") })
     expect process.stdout().contains("Note: 1 file was taken to be the same message")
-  })
-}
-
-test "a rewrite in the middle of a listing is one retry, and no shared name" with scenarios {
-  with_tool(() => {
-    for name in ["a.eml", "slow/b.eml"] { write_file("spool/{name}", "mail") }
-
-    // The second listing has seen a.eml when it stalls, and meets its successor in the next sweep.
-    output = survey_while("spool", turn => if turn == 0 {
-      main_host().set_disk_fault(:stalled("spool/slow"))
-      wait(6s)
-      write_file("spool/a.eml.retry1", "mail, tried again")
-      remove_file("spool/a.eml")
-      main_host().set_disk_fault(:ok)
-    }).stdout()
-
-    expect output.starts_with("Not draining: the queue went from 2 to 2")
-    expect interval_counts(output) == ["0 0 1 2", "0 0 0 2", "0 0 0 2"]
-    expect not output.contains("taken to be the same message")
-  })
-}
-
-test "a queue that drains during a slow listing still gets a finishing time" with scenarios {
-  with_tool(() => {
-    enqueue(0, 30)
-    write_file("spool/slow/.keep", "")
-
-    // The second listing has seen 25 messages when it stalls, and its later sweeps find 20.
-    output = survey_while("spool", turn => {
-      deliver(turn * 10, turn * 10 + 5)
-      if turn == 0 {
-        main_host().set_disk_fault(:stalled("spool/slow"))
-        wait(6s)
-        deliver(5, 10)
-        main_host().set_disk_fault(:ok)
-      }
-    }).stdout()
-
-    expect output.starts_with("Draining: the queue fell from 30 to 10 in ")
-    expect output.contains("will be empty")
-  })
-}
-
-test "the report says what became of the departures" with scenarios {
-  (options, counts) = each(
-    ("--sent sent --failed failed", "9 sent, 3 failed, 6 untraced"),
-    ("--sent sent", "9 sent, 0 failed, 9 untraced"),
-    ("--failed failed", "0 sent, 3 failed, 15 untraced"),
-  )
-
-  with_tool(() => {
-    enqueue(0, 30)
-    output = survey_while("spool {options}", turn => {
-      finish(turn * 6, turn * 6 + 3, "sent")
-      finish(turn * 6 + 3, turn * 6 + 4, "failed")
-      deliver(turn * 6 + 4, turn * 6 + 6)
-    }).stdout()
-
-    expect output.contains("between two listings.\n\nDeparted: {counts}.\n")
-  })
-}
-
-test "failed mail is named in byte order and counted, and unseen mail is in no rate"
-    with scenarios {
-  sim.set_max_delay(0ms)
-  with_tool(() => {
-    write_file("failed/earlier.eml", "mail")
-    enqueue(0, 9)
-    output = survey_while("spool --sent sent --failed failed --top 2", turn => {
-      finish(turn * 2, turn * 2 + 2, if turn == 1 { "failed" } else { "sent" })
-      write_file("sent/quick-{turn}.eml", "mail")
-      if turn == 2 { write_file("failed/Two\nlines", "mail") }
-    }).stdout()
-
-    expect output.starts_with("""
-      Draining: the queue fell from 9 to 3 in 30s.
-      At that rate it will be empty in about 15s.
-      Failed during the survey: 3.
-
-      Time  Arrived  Departed  Retried  Waiting
-        0s                                    9
-       10s        0         2        0        7
-       20s        0         2        0        5
-       30s        0         2        0        3
-
-      Arrivals:    0.0 a minute (0 seen)
-      Departures:  12.0 a minute (6 seen)
-      Retries:     0.0 a minute (0 seen)
-      These leave out any message that came and went between two listings.
-
-      Departed: 4 sent, 2 failed, 0 untraced.
-      Never seen waiting: 3 sent, 1 failed.
-        failed/Two\u{fffd}lines
-        failed/order-010.eml
-      and 1 more (see --top)
-
-      Service order:
-      """)
-  })
-}
-
-test "a spool that gives up on its mail isn't draining, even if it empties" with scenarios {
-  sim.set_max_delay(0ms)
-  backlog = each(20, 3)
-  with_tool(() => {
-    enqueue(0, backlog)
-    process = survey_while("spool --failed failed", turn => finish(turn, turn + 1, "failed"))
-    expect process.stdout().starts_with("""
-      Not draining: the queue fell from {backlog} to {backlog - 3} in 30s, but only because mail failed.
-      Failed during the survey: 3.
-
-      Time
-      """)
-  })
-}
-
-test "mail that fails unseen doesn't stop a queue from draining" with scenarios {
-  with_tool(() => {
-    enqueue(0, 9)
-    output = survey_while("spool --failed failed", turn => {
-      deliver(turn, turn + 1)
-      write_file("failed/quick-{turn}.eml", "mail")
-    }).stdout()
-
-    expect output.starts_with("Draining") and output.contains("Failed during the survey: 3.\n\n")
   })
 }
 
@@ -558,22 +251,6 @@ test "each text is answered in turn, and a number is only found whole" with scen
   })
 }
 
-test "a message that's in several folders has the first state that fits" with scenarios {
-  with_tool(() => {
-    output = answers_for("--sent sent --failed failed --find order spool", [
-      "spool/order-5.eml.retry1", "sent/order-5.eml", "sent/order-6.eml",
-      "failed/order-6.eml.retry2", "spool/order-7.eml", "failed/order-7.eml", "sent/order-8.eml",
-    ])
-    expect output == """
-      failed/order-6.eml.retry2: failed
-      sent/order-8.eml: sent
-      spool/order-5.eml.retry1: waiting, under 1m old, retries seen: 0
-      spool/order-7.eml: waiting, under 1m old, retries seen: 0
-
-      """
-  })
-}
-
 test "named folders are searched even if they're hidden or ignored" with scenarios {
   with_tool(() => {
     output = answers_for(
@@ -586,18 +263,6 @@ test "named folders are searched even if they're hidden or ignored" with scenari
     expect output == """
       spool/.Failed/order-9.eml: failed
       spool/sent/2027/order-8.eml: sent
-
-      """
-  })
-}
-
-test "with --names-per-folder, a sent namesake is another message" with scenarios {
-  with_tool(() => {
-    output =
-      answers_for("--names-per-folder --sent sent --find 17 spool", ["spool/17.eml", "sent/17.eml"])
-    expect output == """
-      sent/17.eml: sent
-      spool/17.eml: waiting, under 1m old, retries seen: 0
 
       """
   })
@@ -1133,57 +798,6 @@ test "a link that's named as a folder is followed, and gets no note" with scenar
     make_link("../mail", "spool/new")
     expect answers_for("--find 17 spool {link}", [])
       == "{link.trim_suffix("/")}/order-17.eml: waiting, under 1m old, retries seen: 0\n"
-  })
-}
-
-test "a rewrite that could be either of two messages doesn't hide the late one" with scenarios {
-  folders = each("north south", "south north")
-  with_tool(() => {
-    write_file("north/order-1.eml", "mail")
-    wait(3h)
-    write_file("south/order-2.eml", "mail")
-    process = survey_while("--older-than 15m --find order {folders}", turn => match turn {
-      0 => rename("south/order-2.eml", "south/order-1.eml")
-      1 => {
-        remove_file("south/order-1.eml")
-        write_file("north/order-1.eml", "mail, tried again")
-      }
-      else => {}
-    })
-
-    expect process.stdout() == "north/order-1.eml: waiting, 3h 0m old, retries seen: 1\n"
-  })
-}
-
-test "each built-in retry mark ties a file to its sent copy" with scenarios {
-  with_tool(() => {
-    output = answers_for("--sent sent --failed failed --find order spool", [
-      "spool/order-1-try-2.eml", "sent/order-1.eml", "spool/cur/order-2.eml:2,S",
-      "sent/order-2.eml", "failed/order-3.msg.4", "sent/order-3.msg", "failed/order-4.eml_deferred",
-      "sent/order-4.eml",
-    ])
-    expect output == """
-      failed/order-3.msg.4: failed
-      failed/order-4.eml_deferred: failed
-      spool/cur/order-2.eml:2,S: waiting, under 1m old, retries seen: 0
-      spool/order-1-try-2.eml: waiting, under 1m old, retries seen: 0
-
-      """
-  })
-}
-
-test "an operator's retry mark has to follow the extension" with scenarios {
-  with_tool(() => {
-    output = answers_for("--retry-mark # --sent sent --find 17 --find 18 --find 3 spool", [
-      "spool/17.eml#3", "sent/17.eml", "spool/18#1.eml", "sent/18.eml",
-    ])
-    expect output == """
-      spool/17.eml#3: waiting, under 1m old, retries seen: 0
-      sent/18.eml: sent
-      spool/18#1.eml: waiting, under 1m old, retries seen: 0
-      3: not found
-
-      """
   })
 }
 
