@@ -30,7 +30,7 @@ pub fn rename(from: Path, to: Path) {
   main_host().run_function(() => io.rename(from, to) catch e { panic("{e}") })
 }
 
-fn make_link(target: Path, at: Path) {
+pub fn make_link(target: Path, at: Path) {
   main_host().run_function(() => file_details.make_symlink(target, at) catch e { panic("{e}") })
 }
 
@@ -93,24 +93,6 @@ pub fn table_rows(output: Str) -> List<Text> {
 // Each interval's row, without its time.
 pub fn interval_counts(output: Str) -> List<Text> {
   table_rows(output)[1..].map(row => row.words().list()[1..].join(" "))
-}
-
-test "the options say which files are messages" with scenarios {
-  (options, count) = each(
-    ("spool", 3),
-    ("spool spool/new", 3),
-    ("spool/new spool/sent", 2),
-    ("spool -x sent/", 2),
-    ("spool --sent spool/sent", 2),
-    ("spool --failed spool/sent --failed spool/new", 2),
-    ("spool --retry-mark @", 2),
-    ("spool --names-per-folder", 4),
-  )
-
-  with_tool(() => {
-    for name in ["a", "a@2", "new/a", "sent/b"] { write_file("spool/{name}", "mail") }
-    expect run_command(options).stdout.contains("from {count} to {count}")
-  })
 }
 
 test "a wrong command line exits with 2" with scenarios {
@@ -184,181 +166,6 @@ test "a reader that goes away ends the tool with 141" with scenarios {
     process = start_command("spool")
     process.close_output()
     expect process.wait_for_exit(1m) == 141
-  })
-}
-
-test "mail that passes through unseen gets a note" with scenarios {
-  is_busy = each(true, false)
-  with_tool(() => {
-    enqueue(0, 1)
-    process = survey_while("spool", turn => if is_busy {
-      enqueue(turn + 1, turn + 2)
-      deliver(turn + 1, turn + 2)
-    })
-
-    expect process.stdout().contains("Note: the folders changed") == is_busy
-  })
-}
-
-test "delivered mail that's kept in the spool gets a note, until it's named or ignored"
-    with scenarios {
-  options = each("spool", "spool --ignore sent/", "spool --sent spool/sent")
-  with_tool(() => {
-    write_file("spool/sent/.keep", "")
-    write_file("spool/new/a", "mail")
-    process = survey_while(options, turn => if turn == 0 {
-      write_file("spool/sent/a", "mail")
-      remove_file("spool/new/a")
-    })
-
-    expect process.stdout().contains("but none left") == (options == "spool")
-    expect process.stdout().contains("name its folder with --sent") == (options == "spool")
-    expect process.stdout().starts_with("Empty") == (options != "spool")
-  })
-}
-
-test "a name that two folders share gets a note" with scenarios {
-  with_tool(() => {
-    for shop in ["north", "south"] { write_file("spool/{shop}/1001.eml", "mail") }
-    expect run_command("spool").stdout.contains("Note: 1 file was taken to be the same message")
-  })
-}
-
-test "the note on a shared name stays after one of the files has gone" with scenarios {
-  with_tool(() => {
-    for shop in ["north", "south"] { write_file("spool/{shop}/1001.eml", "mail") }
-    process = survey_while("spool", turn => if turn == 0 { remove_file("spool/north/1001.eml") })
-    expect process.stdout().contains("Note: 1 file was taken to be the same message")
-  })
-}
-
-test "each text is answered in turn, and a number is only found whole" with scenarios {
-  with_tool(() => {
-    output = answers_for(
-      "--sent spool/sent --failed spool/failed --find 19 --find 17 --find 18 --find 3 spool",
-      [
-        "spool/new/order-17.eml", "spool/new/order-170.eml", "spool/new/order-217.eml",
-        "spool/sent/order-18.eml", "spool/failed/order-19.eml.retry3",
-      ],
-    )
-    expect output == """
-      spool/failed/order-19.eml.retry3: failed
-      spool/new/order-17.eml: waiting, under 1m old, retries seen: 0
-      spool/sent/order-18.eml: sent
-      3: not found
-
-      """
-  })
-}
-
-test "named folders are searched even if they're hidden or ignored" with scenarios {
-  with_tool(() => {
-    output = answers_for(
-      "-x sent/ -x *.lock --sent spool/sent --failed spool/.Failed --find order spool",
-      [
-        "spool/sent/2027/order-8.eml", "spool/sent/order-10.lock", "spool/sent/.order-11.eml",
-        "spool/.Failed/order-9.eml",
-      ],
-    )
-    expect output == """
-      spool/.Failed/order-9.eml: failed
-      spool/sent/2027/order-8.eml: sent
-
-      """
-  })
-}
-
-test "answers follow the innermost folder, and ignore --top, folders' names and other cases"
-    with scenarios {
-  with_tool(() => {
-    output = answers_for(
-      "--top 1 --sent done --failed done/bounced --find .eml --find bounced --find Order done/queue",
-      ["done/order-1.eml", "done/bounced/order-2.eml", "done/queue/order-3.eml"],
-    )
-    expect output == """
-      done/bounced/order-2.eml: failed
-      done/order-1.eml: sent
-      done/queue/order-3.eml: waiting, under 1m old, retries seen: 0
-      bounced: not found
-      Order: not found
-
-      """
-  })
-}
-
-test "--find needs no sent folder" with scenarios {
-  with_tool(() => {
-    output = answers_for("--find 17 --find order-17 spool", [
-      "spool/sent/order-17.eml", "spool/170-17.eml", "spool/order-171.eml",
-    ])
-    expect output == """
-      spool/170-17.eml: waiting, under 1m old, retries seen: 0
-      spool/sent/order-17.eml: waiting, under 1m old, retries seen: 0
-      spool/sent/order-17.eml: waiting, under 1m old, retries seen: 0
-
-      """
-  })
-}
-
-test "--find follows messages through the survey" with scenarios {
-  sim.set_max_delay(0ms)
-  with_tool(() => {
-    write_file("spool/order-17.eml", "mail")
-    wait(1h)
-    for number in 18..22 { write_file("spool/order-{number}.eml", "mail") }
-    wait(2m)
-    options = "spool --sent sent --failed failed --find order --find 21 --find 3 --find retry"
-    process = survey_while(options, turn => {
-      rename(
-        if turn == 0 { "spool/order-17.eml" } else { "spool/order-17.eml.retry{turn}" },
-        "spool/order-17.eml.retry{turn + 1}",
-      )
-      match turn {
-        0 => {
-          rename("spool/order-18.eml", "sent/order-18.eml")
-          rename("spool/order-21.eml", "sent/unrelated")
-        }
-        1 => {
-          rename("spool/order-19.eml", "failed/order-19.eml")
-          remove_file("sent/unrelated")
-        }
-        else => remove_file("spool/order-20.eml")
-      }
-    })
-
-    expect process.exit_code() == 0
-    expect process.stdout() == """
-      failed/order-19.eml: failed
-      sent/order-18.eml: sent
-      sent/unrelated: untraced
-      spool/order-17.eml.retry3: waiting, 1h 2m old, retries seen: 3, passed over
-      spool/order-20.eml: untraced
-      sent/unrelated: untraced
-      3: not found
-      retry: not found
-
-      """
-  })
-}
-
-test "a message that's put back is answered once, and found by its failed name" with scenarios {
-  with_tool(() => {
-    write_file("failed/order-9.eml", "mail")
-    process = survey_while("spool --failed failed --find 9 --find .eml", turn => if turn == 1 {
-      rename("failed/order-9.eml", "spool/again.eml")
-    })
-
-    expect process.stdout() == "spool/again.eml: waiting, under 1m old, retries seen: 0\n".repeat(2)
-  })
-}
-
-test "an answer has one line, and no age if it's dated in the future" with scenarios {
-  with_tool(() => {
-    write_file("spool/two\nlines", "mail")
-    set_date("spool/two\nlines", far_future)
-
-    expect run_command("spool --names-per-folder --find two --find spool").stdout
-      == "spool/two\u{fffd}lines: waiting, age unknown, retries seen: 0\nspool: not found\n"
   })
 }
 
@@ -659,206 +466,6 @@ test "a copy takes its age from sent or failed mail, unless names are per folder
 
     options = "--older-than 3s --names-per-folder --failed failed --find 17 other"
     expect answers_for(options, ["other/order-17.eml"]) == "failed/order-17.eml: failed\n"
-  })
-}
-
-test "a named subfolder's mail isn't ignored for its parent's sake" with scenarios {
-  folders = each("spool spool/hold", "spool/hold spool")
-  with_tool(() => {
-    output = answers_for("-x hold/* --find order {folders}", [
-      "spool/hold/order-17.eml", "spool/order-18.eml",
-    ])
-    expect output == """
-      spool/hold/order-17.eml: waiting, under 1m old, retries seen: 0
-      spool/order-18.eml: waiting, under 1m old, retries seen: 0
-
-      """
-  })
-}
-
-test "a pattern that begins with a slash applies at the top of each named folder" with scenarios {
-  folders = each("spool spool/new", "spool/new spool")
-  with_tool(() => {
-    output = answers_for("-x /order* --find order {folders}", [
-      "spool/order-1.eml", "spool/new/order-2.eml", "spool/cur/order-3.eml",
-      "spool/new/deep/order-4.eml",
-    ])
-    expect output == """
-      spool/cur/order-3.eml: waiting, under 1m old, retries seen: 0
-      spool/new/deep/order-4.eml: waiting, under 1m old, retries seen: 0
-
-      """
-  })
-}
-
-test "patterns begin at a named subfolder, however it's spelled" with scenarios {
-  with_tool(() => {
-    output = answers_for("-x /order* --find 2 --find 3 ./spool/new spool", [
-      "spool/new/order-2.eml", "spool/cur/order-3.eml",
-    ])
-    expect output == "2: not found\nspool/cur/order-3.eml: waiting, under 1m old, retries seen: 0\n"
-  })
-}
-
-// Writes orders that all have one size and date, as `cp -p` does from a batch.
-fn copy_orders(from: Int, to: Int) {
-  for number in from..to {
-    write_file("spool/order-{number}.eml", "mail")
-    set_date("spool/order-{number}.eml", 1000)
-  }
-}
-
-const may_differ = "The old and new names may be different messages of the same size and date.\n"
-
-test "a lost order is never called sent without a warning" with scenarios {
-  with_tool(() => {
-    copy_orders(17, 18)
-    process = survey_while("--sent sent --find 17 spool", turn => if turn == 0 {
-      remove_file("spool/order-17.eml")
-      copy_orders(18, 19)
-      rename("spool/order-18.eml", "sent/order-18.eml")
-    })
-
-    expect (process.exit_code(), process.stdout()) == (0, "sent/order-18.eml: sent\n")
-    expect process.stderr()
-      == "Note: 1 message was followed to an unrelated name, such as spool/order-17.eml to sent/order-18.eml.\n"
-        + may_differ
-  })
-}
-
-test "a batch that's replaced by the next is never taken for retries without a note"
-    with scenarios {
-  sim.set_max_delay(0ms)
-  with_tool(() => {
-    copy_orders(10, 30)
-    process = survey_while("spool", turn => if turn == 0 {
-      for number in 10..30 { remove_file("spool/order-{number}.eml") }
-      copy_orders(30, 50)
-    })
-
-    expect process.stdout().contains("(0 seen)\nRetries:     40.0 a minute (20 seen)")
-    expect process.stdout().contains("\n\nNote: 20 messages were followed to an unrelated name")
-    expect process.stdout().contains(may_differ) and process.stderr() == ""
-  })
-}
-
-test "--find prints the report's notes on standard error, and only there" with scenarios {
-  with_tool(() => {
-    write_file("new/order-10.eml", "mail new/order-10.eml")
-    wait(4s)
-    for number in [10, 11] { write_file("work/order-{number}.eml", "mail") }
-    expect run_command("-n 2 -i 10ms --older-than 3s --find 10 --find 11 new work")
-      == CommandResult {
-        exit_code: 0,
-        stdout: "work/order-10.eml: waiting, under 1m old, retries seen: 0\n11: not found\n",
-        stderr: """
-          Note: 1 file was taken to be the same message as another file.
-          If each folder numbers its own messages, pass --names-per-folder.
-
-          """,
-      }
-  })
-}
-
-test "a survey with nothing to note answers quietly" with scenarios {
-  with_tool(() => {
-    output = answers_for("--sent sent --failed failed --find order new", [
-      "new/order-10.eml", "failed/order-17.eml", "sent/order-19.eml",
-    ])
-    expect output == """
-      failed/order-17.eml: failed
-      new/order-10.eml: waiting, under 1m old, retries seen: 0
-      sent/order-19.eml: sent
-
-      """
-  })
-}
-
-const link_note = """
-  Note: 1 link was skipped, such as spool/new.
-  If a link leads to mail, name it as a folder.
-
-  """
-
-test "a spool whose subfolder is a link is only empty with a note" with scenarios {
-  with_tool(() => {
-    write_file("mail/order-17.eml", "mail")
-    make_link("../mail", "spool/new")
-    output = run_command("spool").stdout
-    expect output.starts_with("Empty") and output.ends_with("\n\n{link_note}")
-    expect run_command("--find 17 spool")
-      == CommandResult { exit_code: 0, stdout: "17: not found\n", stderr: link_note }
-  })
-}
-
-test "a link that's named as a folder is followed, and gets no note" with scenarios {
-  link = each("spool/new", "./spool/new/")
-  with_tool(() => {
-    write_file("mail/order-17.eml", "mail")
-    make_link("../mail", "spool/new")
-    expect answers_for("--find 17 spool {link}", [])
-      == "{link.trim_suffix("/")}/order-17.eml: waiting, under 1m old, retries seen: 0\n"
-  })
-}
-
-test "--find misses an order number that looks like a retry counter" with scenarios {
-  with_tool(() => {
-    output = answers_for("--find 17 --find 18 --find 1001 spool", [
-      "spool/order-retry-17.eml", "spool/acme-2027-processing-18.eml", "spool/order.retry.1001",
-    ])
-    expect output == """
-      spool/order-retry-17.eml: waiting, under 1m old, retries seen: 0
-      18: not found
-      spool/order.retry.1001: waiting, under 1m old, retries seen: 0
-
-      """
-  })
-}
-
-test "with --names-per-folder, each folder's message is found, but not by its folder"
-    with scenarios {
-  with_tool(() => {
-    output = answers_for("--names-per-folder --find 1001 --find north spool", [
-      "spool/north/1001.eml", "spool/south/1001.eml",
-    ])
-    expect output == """
-      spool/north/1001.eml: waiting, under 1m old, retries seen: 0
-      spool/south/1001.eml: waiting, under 1m old, retries seen: 0
-      north: not found
-
-      """
-  })
-}
-
-test "each kind of folder may be named several times" with scenarios {
-  with_tool(() => {
-    output = answers_for(
-      "--sent sent/a --sent sent/b --failed bounced --failed expired --find order spool spool/",
-      [
-        "sent/a/order-1.eml", "sent/b/order-2.eml", "sent/c/order-3.eml", "bounced/order-4.eml",
-        "expired/order-2.eml.attempt5", "spool/order-6.eml",
-      ],
-    )
-    expect output == """
-      bounced/order-4.eml: failed
-      expired/order-2.eml.attempt5: failed
-      sent/a/order-1.eml: sent
-      spool/order-6.eml: waiting, under 1m old, retries seen: 0
-
-      """
-  })
-}
-
-test "a pattern that matches nothing gets no warning" with scenarios {
-  with_tool(() => {
-    output = answers_for("-x spool/tmp -x hold/ --find 17 --find 18 spool", [
-      "spool/tmp/draft-17", "spool/hold/order-18.eml",
-    ])
-    expect output == """
-      spool/tmp/draft-17: waiting, under 1m old, retries seen: 0
-      18: not found
-
-      """
   })
 }
 
