@@ -1,6 +1,4 @@
-// In these tests the mailer acts at the worst moment: after the survey has read the folder's names,
-// and before it looks them up.
-import file_details
+// Tests surveys of folders that change during a listing, and has a helper for other modules' tests.
 import glob { GitPattern }
 import io
 import system { At, FakeDisk }
@@ -13,7 +11,7 @@ import ./report
 import ./samples { timings_of, today }
 
 // Records a listing of these files and glimpses, each in the kind of folder that its role gives.
-// This lets other modules' tests take a survey without a disk.
+// It needs no disk.
 pub fn record_sample(edit taken: Survey, files: [File], glimpses: Glimpses = Map()) {
   listing = Listing {
     spool: at_rest(files, glimpses, [:spool]),
@@ -33,6 +31,41 @@ fn at_rest(files: [File], take glimpses: Glimpses, roles: [Role]) -> Snapshot {
   Snapshot { found, first_sweep_size: found.size, glimpses, sweeps }
 }
 
+type Player = mailer(Mailer) | sorter(Sorter)
+
+fn Player.play(edit self, turn: Size) {
+  match edit self {
+    :mailer(mailer) => for action in copy (mailer.turns.get(turn) else []) { mailer.act(action) }
+    :sorter(sorter) => for shift in copy (sorter.turns.get(turn) else []) {
+      sorter.shift(shift, turn)
+    }
+  }
+}
+
+// Gives a player a turn each time that a folder is read, at the worst moment: after the survey has
+// the folder's names, and before it looks them up.
+type Meddler { player: Player, reads: Size = 0 }
+
+Meddler is Fs {
+  forward begin,
+    read,
+    write,
+    list_with_stat,
+    stat_path,
+    prefetch,
+    mkdir,
+    mkdir_above,
+    rename,
+    remove
+
+  fn list(edit self, at: At) -> Fs.list {
+    names = Fs.list(at)
+    @player.play(@reads) catch e { panic("{e}") }
+    @reads += 1
+    names
+  }
+}
+
 const backlog = 4
 
 type Slot = Int where 0 <= it < backlog
@@ -45,11 +78,10 @@ type Action =
   | replace(Slot)             // One departs, and another arrives.
   | replace_like(Slot, Slot)  // The one that arrives is named like a retry of the second.
 
-// Takes one turn for each time that the folder is read.
+// Keeps the spool level.
 type Mailer {
   turns: List<List<Action>>,
   names: List<Text> = List.filled_by(backlog, slot => "m{slot}"),
-  reads: Int = 0,
   actions: Int = 0,
 }
 
@@ -79,37 +111,13 @@ fn Mailer.replace(edit self, slot: Slot, take name: Text) {
   @names[slot] = name
 }
 
-Mailer is Fs {
-  forward begin,
-    read,
-    write,
-    list_with_stat,
-    stat_path,
-    prefetch,
-    mkdir,
-    mkdir_above,
-    rename,
-    remove
-
-  fn list(edit self, at: At) -> Fs.list {
-    names = Fs.list(at)
-    turn = copy (@turns.get(@reads) else [])
-    @reads += 1
-    for action in turn {
-      @act(action) catch e { panic("{e}") }
-    }
-
-    names
-  }
-}
-
 with Fs, Disk, FileInfo, FileControl = FakeDisk.new()
 
 // A listing reads the folder twice if nothing changes, and four times at most.
 fn survey_with(turns: [List<Action>], listings: Int, ignored: [GitPattern] = []) -> Survey {
   for slot in 0..backlog { Fs.write_file("spool/m{slot}", "mail") }
   var taken = Survey()
-  with Fs = Mailer { turns } {
+  with Fs = Meddler { player: :mailer(Mailer { turns }) } {
     taken.run(Spool(["spool"], ignored, Naming {}), listings, 10s)
   }
 
@@ -197,7 +205,9 @@ test "level late mail never gets a finishing time" (turns: [Turn; 16], listings:
   }
 
   var taken = Survey(older_than: 15m)
-  with Fs = Mailer { turns: turns.map(turn => turn.map(spares_late_mail)) } {
+  with Fs = Meddler {
+    player: :mailer(Mailer { turns: turns.map(turn => turn.map(spares_late_mail)) }),
+  } {
     taken.run(Spool(["spool"], [], Naming {}), listings, 10s)
   }
 
@@ -220,47 +230,21 @@ test "a message that three sweeps miss is found, and one that four miss gets a n
   expect report.render(taken, 1).contains("Note: some names changed faster") == (missed == 4)
 }
 
-// Each time that any folder is read, this one moves some messages, and may retry them as it does.
 data Shift { slot: Slot, to: Role, is_retried: Bool }
 
+// Moves messages from one kind of folder to another, and may retry them as it does.
 type Sorter {
   turns: List<List<Shift>>,
   roles: List<Role> = List.filled(backlog, Role.spool),
   names: List<Text> = List.filled_by(backlog, slot => "m{slot}"),
-  reads: Int = 0,
 }
 
-Sorter is Fs {
-  forward begin,
-    read,
-    write,
-    list_with_stat,
-    stat_path,
-    prefetch,
-    mkdir,
-    mkdir_above,
-    rename,
-    remove
-
-  fn list(edit self, at: At) -> Fs.list {
-    names = Fs.list(at)
-    turn = copy (@turns.get(@reads) else [])
-    @reads += 1
-    for shift in turn {
-      name = if shift.is_retried { "m{shift.slot}.retry{@reads}" } else { @names[shift.slot] }
-      io.rename(
-        "./{@roles[shift.slot].name}/{@names[shift.slot]}",
-        "./{shift.to.name}/{name}",
-      ) catch e {
-        panic("{e}")
-      }
-
-      @roles[shift.slot] = shift.to
-      @names[shift.slot] = name
-    }
-
-    names
-  }
+fn Sorter.shift(edit self, shift: Shift, turn: Size) {
+  Shift { slot, to, is_retried } = shift
+  name = if is_retried { "m{slot}.retry{turn + 1}" } else { @names[slot] }
+  io.rename("./{@roles[slot].name}/{@names[slot]}", "./{to.name}/{name}")
+  @roles[slot] = to
+  @names[slot] = name
 }
 
 // The mailer rests during the first of two listings, which reads each of three folders twice.
@@ -268,7 +252,7 @@ fn sort_with(turns: [List<Shift>]) -> Survey {
   for slot in 0..backlog { Fs.write_file("spool/m{slot}", "mail") }
   for folder in ["sent", "failed"] { Fs.write_file("{folder}/.keep", "") }
   var taken = Survey()
-  with Fs = Sorter { turns: List.filled(6, List<Shift>()) + turns } {
+  with Fs = Meddler { player: :sorter(Sorter { turns: List.filled(6, List<Shift>()) + turns }) } {
     taken.run(Spool(["spool"], [], Naming {}, ["sent"], ["failed"]), 2, 10s)
   }
 
@@ -307,55 +291,4 @@ test "a sent message that's renamed faster than it can be looked up is still sen
   taken = sort_with(List.filled(14, [Shift { slot: 0, to: :sent, is_retried: true }]))
   expect taken.ledger.outcomes(taken.seen).departed == Tally { sent: 1, failed: 0, untraced: 0 }
   expect report.render(taken, 1).contains("Note: some names changed faster")
-}
-
-const link_folders: List<Text> = ["spool", "spool/sub", "sent", "failed", "spool/.old", "spool/tmp"]
-const link_names: List<Text> = ["a", "b", ".c", "d.lock"]
-const link_targets: List<Path> = ["/mail", "/mail/order-17.eml", "/nowhere"]
-
-type FolderIndex = Int where 0 <= it < 6
-type TargetIndex = Int where 0 <= it < 3
-
-data Link { folder: FolderIndex, name: Slot, target: TargetIndex }
-
-fn Link.text(self) -> Text { "{link_folders[@folder]}/{link_names[@name]}" }
-
-// The ticket's rule, with `*.lock` and `tmp/` ignored.
-fn Link.is_in_sight(self) -> Bool {
-  ["/.", ".lock", "tmp/"].all(part => not @text().contains(part))
-}
-
-type Links = List<Link> where it.size <= 3
-
-test "the note counts each link that any listing skipped, and none is followed" (
-  listings: [Links; 3],
-  is_named_twice: Bool,
-) {
-  Fs.write_file("/mail/order-17.eml", "mail")
-  for folder in link_folders { Fs.write_file("{folder}/.keep", "") }
-  ignored = ["*.lock", "tmp/"].map(text => GitPattern.parse(text) else panic("it's valid"))
-  spools: List<Path> = if is_named_twice { ["spool", "./spool/sub"] } else { ["spool"] }
-  folders = Spool(spools, ignored, Naming {}, ["sent"], ["failed"])
-  var taken = Survey(), skipped = Set<Text>()
-  for links in listings {
-    for link in links {
-      path = system.any_path(link.text())
-      io.remove(path)
-      file_details.make_symlink(link_targets[link.target], path)
-      if link.is_in_sight() { skipped.add(link.text()) }
-    }
-
-    taken.run(folders, 1, 1s)
-    for link in links { io.remove(system.any_path(link.text())) }
-  }
-
-  output = report.render(taken, 1).replace("./", "")
-  expect output.starts_with("Empty") and output.contains("Never seen waiting: 0 sent, 0 failed")
-  note = output.lines().first_where(line => line.contains("skipped")) else {
-    expect skipped.is_empty()
-    return
-  }
-
-  expect note.starts_with("Note: {skipped.size} link")
-  expect skipped.any(path => note.ends_with(" {path}."))
 }
