@@ -114,7 +114,7 @@ fn message_of(stem: Stem, entries: [Entry]) -> List<Entry> {
   own
 }
 
-// The ticket's rule: the earliest among its files in the first listing that has it, in any folder.
+// A message is as old as the oldest of its files in the first listing that has it, in any folder.
 fn right_age(scene: Scene, stem: Stem) -> Int? {
   var ages = message_of(stem, scene.entries()).map(entry => scene.ages[entry.inode])
   if ages.is_empty() {

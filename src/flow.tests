@@ -79,7 +79,7 @@ type Age = Int where -40 <= it <= 70
 // A message that's `age` seconds old at the first listing, and is rewritten before some others.
 data Stay { first: Turn, last: Turn, age: Age, is_rewritten: [Bool; 5] } where first <= last
 
-// The ticket's rule, for a minute, and listings that are ten seconds apart.
+// A message is late if it's in the spool and at least a minute old. Listings are ten seconds apart.
 fn Stay.is_late(self, listing: Int) -> Bool {
   @first <= listing <= @last and @age + 10 * listing >= 60
 }

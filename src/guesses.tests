@@ -75,7 +75,7 @@ fn play(steps: [Step], folders: Spool, edit taken: Survey) -> List<List<Held>> {
   listings
 }
 
-// The ticket's rule: each old and new name of a message, where the new one is unrelated.
+// The renames that call for the note: a message's old and new names, where the new is unrelated.
 fn renames_in(listings: [List<Held>]) -> List<(Held, Held)> {
   var renames = List<(Held, Held)>()
   for at in 1..listings.size {

@@ -9,6 +9,27 @@ fn stories(listings: [List<File>]) -> List<Text> {
   })
 }
 
+// Names the messages that a first listing with these files holds.
+fn names(files: [File]) -> List<Text> {
+  history_of([files]).messages.map(message => message.file.name).sorted()
+}
+
+test "a file that's seen under two names is listed once" {
+  expect names([file("a", 1, 10), file("b", 1, 10)]) == ["b"]
+}
+
+test "a message that's seen beside its rewritten retry is listed once" {
+  expect names([file("a", 1, 10), file("a.retry1", 2, 20)]) == ["a.retry1"]
+}
+
+test "two files that only share an inode are two messages" {
+  expect names([file("a", 1, 10), file("b", 1, 20)]) == ["a", "b"]
+}
+
+test "a file that was replaced can't displace its successor" {
+  expect names([file("a", 1, 10), file("a", 2, 20), file("b", 1, 10)]) == ["a", "b"]
+}
+
 test "messages stay, depart and arrive" {
   expect stories([[file("a", 1, 10), file("b", 2, 20)], [file("b", 2, 20), file("c", 3, 30)]])
     == ["a 0-0 x0", "b 0-1 x0", "c 1-1 x0"]

@@ -217,7 +217,7 @@ fn holds(listing: [Held], number: Int, role: Role) -> Bool {
   listing.any(one => one.number == number and one.file.role == role)
 }
 
-// The ticket's rule.
+// A message is the first that fits of waiting, failed, sent and untraced.
 fn state_in(listing: [Held], number: Int) -> State {
   if holds(listing, number, :spool) { return :waiting }
   if holds(listing, number, :failed) { return :failed }

@@ -22,7 +22,7 @@ data Link { folder: FolderIndex, name: NameIndex, target: TargetIndex }
 
 fn Link.text(self) -> Text { "{link_folders[@folder]}/{link_names[@name]}" }
 
-// The ticket's rule, with `*.lock` and `tmp/` ignored.
+// The note counts a link unless it's hidden or ignored. Here `*.lock` and `tmp/` are ignored.
 fn Link.is_in_sight(self) -> Bool {
   ["/.", ".lock", "tmp/"].all(part => not @text().contains(part))
 }

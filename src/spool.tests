@@ -239,7 +239,8 @@ fn spelled(depth: Depth, spelling: Spelling) -> Path {
   }
 }
 
-// The ticket's rule, for the file at this depth, if `top` is the innermost named folder above it.
+// The file at this depth is left out if a pattern matches it, or a folder on the way to it. Paths
+// begin inside `top`, which is the innermost named folder above it.
 fn is_left_out(depth: Depth, top: Depth, ignored: [GitPattern]) -> Bool {
   folders = tree[top + 1..depth + 1].map(folder => (copy folder, true))
   (folders + [("{tree[depth]}/order-{depth}", false)]).any(((path, is_folder)) => {

@@ -1,5 +1,4 @@
-// Runs the whole tool, to test the report's headline, counts, rates, service order and passed-over
-// mail.
+// Runs the whole tool, to test the report's headline, counts, rates, order and overtaking.
 import sim
 import server/scenarios { main_host, remove_file, start_command, wait, write_file }
 import /src/main {

@@ -1,5 +1,4 @@
-// Runs the whole tool, to test which files are listed: named and nested folders, --ignore and
-// links.
+// Runs the whole tool, to test named and nested folders, --ignore and links.
 import server/scenarios { CommandResult, run_command, write_file }
 import /src/main { answers_for, make_link, with_tool }
 
