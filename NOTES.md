@@ -25,7 +25,7 @@ Listing the folders:
 Following a message:
 - Hard links to one file are one message. Files that were taken for one message stay so, even if they're renamed apart.
 - A rewritten file is matched against the names that a message had when it was last listed, and the one that it was last shown under in the spool, but not against older ones.
-- If a new file, or a name that's gone before it can be looked up, could be any of several messages that were last listed together, it's the oldest's, or that of one whose age is unknown.
+- If a new file in the spool could be any of several messages that were last listed together, it's the oldest's, or that of one whose age is unknown.
 - A name that's gone before it can be looked up stands for the last message that had it, apart from retry marks. It's never an arrival.
 - Any move, rename or change of a waiting file counts as a retry, even a move to a working folder. At most one is counted for a message in an interval.
 - A message is shown under the file that decided its state, or the last listed if several did, and only a change to that one is a retry. An untraced message is shown under the file that last decided it.
@@ -45,7 +45,8 @@ The finishing time and the service order:
 - Oldest and newest mean the same here as for overtaking. Alphabetical means by the bytes of the file's name as it was first seen, without its folder.
 
 Sent and failed mail:
-- A message that moves there during a listing that has already seen it in the spool is still waiting in that listing.
+- Sent and failed folders are listed like the spool's, and fail in the same ways.
+- A message that's moved straight there is never untraced. If it moves during a listing that has already seen it in the spool, it's still waiting in that listing.
 - One that's put in the spool without having been seen waiting is an arrival.
 - Mail that was never seen waiting stays out of the table, the rates, the service order and the overtaking.
 

@@ -85,7 +85,7 @@ Name one or more folders. Together with their subfolders, they're one queue.
 | `--retry-mark TEXT` | In a name, this text and all after it may change on a retry. May be repeated. |
 | `--names-per-folder` | Files of one name in different folders are different messages. |
 
-It exits with 0 after a whole survey, whatever it found, with 1 if a folder couldn't be read, with 2 for a wrong command line, such as one folder named as two kinds, and with 101 if the report couldn't be written. After Ctrl-C or an unreadable folder, it reports on the listings that it finished, if there are at least two.
+It exits with 0 after a whole survey, whatever it found, with 1 if a folder couldn't be read or a named one vanished or was replaced, with 2 for a wrong command line, such as one folder named as two kinds, and with 101 if the report couldn't be written. After Ctrl-C or an unreadable folder, it reports on the listings that it finished, if there are at least two.
 
 ## What became of the mail
 
@@ -109,7 +109,7 @@ Fresh mail that's leaving can hide late mail that's stuck. With `--older-than 15
 
 ## How old a message is
 
-A message's *date* is the earliest modification time among its files, in any folder, in the first listing that has it. Its age is counted from that date. If the date is over a minute in the future, its age is unknown.
+A message's *date* is the earliest modification time among its files, in any folder, in the first listing that has it. Its age is the time since that date, or the time that it's been watched in the spool, if that's longer. If the date is over a minute in the future, its age is unknown.
 
 ## How a retry is recognized
 
@@ -143,7 +143,7 @@ The survey sees only names, sizes and dates, and only at each listing. The limit
 ### The rates and the order can be off
 
 - A message that comes and goes between two listings is never seen waiting, so the rates are lower bounds. With a newest-first mailer that can be most of the traffic. The finishing time uses the net change, which is unaffected.
-- Requeueing old mail can make an oldest-first mailer look newest first. Mail that's put back counts as the newest in line, whatever its date.
+- Requeueing old mail can make an oldest-first mailer look newest first. Mail that reaches the spool during the survey counts as the newest in line, whatever its date.
 - Mail that failed before the survey, and is resent between two listings, is in no count.
 - Mail that was sent before the survey, and is moved to a failed folder during it, isn't counted as failed during the survey, though `--find` calls it failed.
 - Sent or failed mail that was never seen waiting, and is cleared away before the last listing, is in no count. `--find` shows where it last was.
