@@ -19,6 +19,72 @@ test "each built-in retry mark ties a file to its sent copy" with scenarios {
   })
 }
 
+test "a counter of four digits doesn't tie a file to its sent copy" with scenarios {
+  with_tool(() => {
+    after_word = answers_for("--sent sent --find order-1 --find order-2 spool", [
+      "spool/order-1.eml.retry999", "sent/order-1.eml", "spool/order-2.eml.retry1000",
+      "sent/order-2.eml",
+    ])
+    expect after_word == """
+      spool/order-1.eml.retry999: waiting, under 1m old, retries seen: 0
+      sent/order-2.eml: sent
+      spool/order-2.eml.retry1000: waiting, under 1m old, retries seen: 0
+
+      """
+
+    after_extension = answers_for("--sent sent --find order-3 --find order-4 spool", [
+      "spool/order-3.eml.999", "sent/order-3.eml", "spool/order-4.eml.1000", "sent/order-4.eml",
+    ])
+    expect after_extension == """
+      spool/order-3.eml.999: waiting, under 1m old, retries seen: 0
+      sent/order-4.eml: sent
+      spool/order-4.eml.1000: waiting, under 1m old, retries seen: 0
+
+      """
+  })
+}
+
+test "in a name with no digit, a mark is joined by a dot and not by _" with scenarios {
+  with_tool(() => {
+    output = answers_for("--sent sent --find ann --find bob spool", [
+      "spool/ann.eml_retry2", "sent/ann.eml", "spool/bob.eml.retry2", "sent/bob.eml",
+    ])
+    expect output == """
+      sent/ann.eml: sent
+      spool/ann.eml_retry2: waiting, under 1m old, retries seen: 0
+      spool/bob.eml.retry2: waiting, under 1m old, retries seen: 0
+
+      """
+  })
+}
+
+test "a mark that's joined by - needs a digit somewhere before it" with scenarios {
+  with_tool(() => {
+    output = answers_for("--sent sent --find ann --find bob spool", [
+      "spool/ann-try-2.eml", "sent/ann.eml", "spool/7-bob-try-2.eml", "sent/7-bob.eml",
+    ])
+    expect output == """
+      sent/ann.eml: sent
+      spool/ann-try-2.eml: waiting, under 1m old, retries seen: 0
+      spool/7-bob-try-2.eml: waiting, under 1m old, retries seen: 0
+
+      """
+  })
+}
+
+test "a digit in a folder's name doesn't let a mark be joined by -" with scenarios {
+  with_tool(() => {
+    output = answers_for("--sent sent --find ann spool", [
+      "spool/2027/ann-retry2.eml", "sent/2027/ann.eml",
+    ])
+    expect output == """
+      sent/2027/ann.eml: sent
+      spool/2027/ann-retry2.eml: waiting, under 1m old, retries seen: 0
+
+      """
+  })
+}
+
 test "an operator's retry mark has to follow the extension" with scenarios {
   with_tool(() => {
     output = answers_for("--retry-mark # --sent sent --find 17 --find 18 --find 3 spool", [
