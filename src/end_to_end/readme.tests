@@ -1,0 +1,41 @@
+// Runs the whole tool, to test that README.md is right about which names are taken for a retry.
+import server/scenarios { remove_file, write_file }
+import /src/main { interval_counts, survey_while, with_tool }
+
+const readme: Str = embed "../../README.md"
+
+fn section(title: Str) -> Text {
+  readme.split_text("\n## ").first_where(text => text.starts_with("{title}\n")) else {
+    panic("README.md has the section {title}")
+  }
+}
+
+// An interval's arrivals, departures, retries and waiting messages.
+const one_departure_and_arrival = "1 1 0 1"
+
+// Rewrites the only message under a new name, and returns the counts of that interval.
+fn counts_after_rewrite(first: Str, later: Str) -> Text {
+  write_file("spool/{first}", "mail")
+  process = survey_while("spool", turn => if turn == 0 {
+    write_file("spool/{later}", "mail, tried again")
+    remove_file("spool/{first}")
+  })
+
+  interval_counts(process.stdout())[0]
+}
+
+test "README.md warns of marks that look built in, and aren't recognized" with scenarios {
+  (first, later) = each(
+    ("ann.eml", "ann.eml_retry2"),
+    ("ann.eml", "ann-retry2.eml"),
+    ("order-1.eml.retry999", "order-1.eml.retry1000"),
+  )
+
+  with_tool(() => {
+    expect counts_after_rewrite(first, later) == one_departure_and_arrival
+  })
+
+  for title in ["How a retry is recognized", "Limits"] {
+    expect section(title).contains("`{later}`")
+  }
+}
