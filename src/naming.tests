@@ -97,6 +97,37 @@ test "any run of marks leaves a numbered message its id" (inner: List<Mark>, out
   expect usual_id("{stem}{before}{extension}{after}") == "{stem}{extension}"
 }
 
+// Zeros count as digits too.
+const counters: List<Text> = ["0", "17", "007", "999", "1000", "0001", "20270109"]
+
+test "a mark goes exactly if its counter is short, and it follows a dot or an earlier digit" {
+  (stem, is_numbered) = each(
+    ("ann", false),
+    ("ann.eml", false),
+    ("a-n_n.x", false),
+    ("7-ann", true),
+    ("a7n.eml", true),
+    ("7.ann.eml", true),
+    ("ann.x7", true),
+  )
+  (joint, word, ending) = (each(".", "-", "_"), each(retry_words), each("", ".txt"))
+  for counter in counters + [""] {
+    for gap in ["", "-", "_"] {
+      name = "{stem}{joint}{word}{gap}{counter}{ending}"
+      is_mark = counter.size <= 3 and (joint == "." or is_numbered)
+      id = Naming {}.message_id("spool/2027", name)  // A folder's digits never count.
+      expect id == if is_mark { "{stem}{ending}" } else { name }
+    }
+  }
+}
+
+test "a counter after a dot goes exactly if it's short, with or without an earlier digit" {
+  plain = each("ann", "order-17") + each(".eml", ".msg")
+  (mark, counter) = (each("", ".retry"), each(counters))
+  expected = if counter.size <= 3 { plain } else { "{plain}.{counter}" }
+  expect usual_id("{plain}{mark}.{counter}") == expected
+}
+
 test "adding the operator's mark to any name leaves its id" (start: Text, rest: Text) {
   naming = Naming { retry_marks: ["#"] }
   name = each("#", "a", "é") + start

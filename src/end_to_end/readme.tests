@@ -10,7 +10,22 @@ fn section(title: Str) -> Text {
   }
 }
 
+data Example { first: Text, later: Text, is_retry: Bool }
+
+// Reads the table of names, whose rows look like: | `17.eml` | `17.eml.2` | Yes |
+fn examples() -> List<Example> {
+  rows = section("How a retry is recognized").lines().filter(line => line.starts_with("| `"))
+  rows.map(row => {
+    [_, first, later, answer, _] = row.split('|').map(cell => cell.trim().trim_chars("`")) else {
+      panic("a row has three cells")
+    }
+
+    Example { first, later, is_retry: answer.starts_with("Yes") }
+  })
+}
+
 // An interval's arrivals, departures, retries and waiting messages.
+const one_retry = "0 0 1 1"
 const one_departure_and_arrival = "1 1 0 1"
 
 // Rewrites the only message under a new name, and returns the counts of that interval.
@@ -38,4 +53,17 @@ test "README.md warns of marks that look built in, and aren't recognized" with s
   for title in ["How a retry is recognized", "Limits"] {
     expect section(title).contains("`{later}`")
   }
+}
+
+test "README.md has examples of names that are taken for a retry, and of names that aren't" {
+  is_retry = each(true, false)
+  expect examples().any(example => example.is_retry == is_retry)
+}
+
+test "each of README.md's examples is counted as it says" with scenarios {
+  example = each(examples())
+  expected = if example.is_retry { one_retry } else { one_departure_and_arrival }
+  with_tool(() => {
+    expect counts_after_rewrite(example.first, example.later) == expected
+  })
 }
