@@ -12,6 +12,7 @@
 9. No newer file, in any folder, makes a message younger.
 10. The order of the folders on the command line never changes what's ignored, or a message's age.
 11. No message is followed to a name that differs by more than its folder and retry marks without a note.
+12. What README.md says of the built-in retry marks is what the program does.
 
 ## Other rules
 These are the rules that neither SPEC.md nor README.md gives.

@@ -116,7 +116,37 @@ A message's *date* is the earliest modification time among its files, in any fol
 A file is a message that was seen before if either of these holds:
 
 1. It has the same device, inode, size and modification time, whatever its name. With an unrelated name that's a guess, and the report has a note.
-2. It's a file that wasn't seen before, and has the same name, in any folder, apart from retry marks. The built-in marks are `retry`, `try`, `attempt`, `deferred`, `sending` and `processing`, with or without a counter (`17.eml.retry2`, `17-try-2.eml`, `17.eml_retry2`), a counter after `.eml` or `.msg`, and Maildir's `:2,` flags.
+2. It's a file that wasn't seen before, and has the same name, in any folder, apart from retry marks.
+
+The built-in marks are:
+
+- One of the words `retry`, `try`, `attempt`, `deferred`, `sending` and `processing`, in lower case, joined to the name by `.`, `-` or `_`. It may have a counter, either right after it or after `-` or `_`.
+- A dot and a counter, after `.eml`, `.msg` or a mark that's joined by a dot.
+- Maildir's `:2,` and all that follows it.
+
+A word or a counter is only a mark if it comes before a dot, another mark or the end of the name. Two more rules apply to them, since a number may be all that tells two orders apart:
+
+- **A counter has at most three digits.** So `order-1.eml.retry1000` isn't taken for a retry of `order-1.eml`.
+- **A mark that's joined by `-` or `_` is only removed if a digit comes before it.** So `ann.eml_retry2` and `ann-retry2.eml` aren't taken for retries of `ann.eml`, and `order-retry-17` keeps its number. The digit may be anywhere earlier in the file's name, except in a mark that stands between two dots. One in a folder's name doesn't count.
+
+For example, if a message is rewritten under a new name:
+
+| Old name | New name | Is it taken for a retry? |
+|-|-|-|
+| `17.eml` | `17.eml.retry2` | Yes |
+| `17.eml` | `17-try-2.eml` | Yes |
+| `17.eml` | `17.eml_retry2` | Yes |
+| `17.eml` | `17.attempt.2.eml` | Yes |
+| `17.msg` | `17.msg.999` | Yes |
+| `17.eml` | `17.eml:2,S` | Yes |
+| `ann.eml` | `ann.eml.deferred` | Yes, since a dot needs no digit before it |
+| `7-bob.eml` | `7-bob.eml-sending` | Yes, since the 7 comes before the mark |
+| `17.eml` | `17-processing-copy.eml` | No, since more of the name follows the word |
+| `17.msg` | `17.msg.1000` | No, since the number has four digits |
+| `order-1.eml.retry999` | `order-1.eml.retry1000` | No, since the new number has four digits |
+| `ann.eml` | `ann.eml_retry2` | No, since no digit comes before the `_` |
+| `2027/ann.eml` | `2027/ann-retry2.eml` | No, since a folder's digits don't count |
+| `ann.retry1.eml` | `ann.retry1.eml_retry2` | No, since the 1 is in a mark between two dots |
 
 ## Limits
 
@@ -129,6 +159,7 @@ The survey sees only names, sizes and dates, and only at each listing. The limit
 - **If the mailer rewrites or touches a message at each retry, `--older-than` can leave out mail that's late.** A message that was rewritten before it was first listed, with no older file left, looks younger than it is.
 - **A spool whose subfolder is a link can be "Empty",** since a link is only followed if you name it as a folder. If any listing skips links that are neither hidden nor ignored, in any kind of folder, a note counts them, and gives the path of one.
 - A retry that both changes the file and gives it an unrelated name looks like a departure and an arrival. With `--older-than` that arrival is young, so the late mail seems to fall.
+- **A message that's rewritten with a mark that [isn't recognized](#how-a-retry-is-recognized) looks like a departure and an arrival too,** and no retry is counted. That happens from `ann.eml` to `ann.eml_retry2` or `ann-retry2.eml`, and from `order-1.eml.retry999` to `order-1.eml.retry1000`. If the mark follows the extension, you can name it yourself, as with `--retry-mark _retry` or `--retry-mark .retry`.
 - A message that's out of sight throughout the last listing looks departed. That includes one that's been given a hidden or ignored name, such as `.17.eml.sending`.
 - A listing counts every message that it saw while it ran, so a slow one counts too many. After a slow first listing, the finishing time can be as little as half the true one. If the whole fall could be due to a slow listing, the report calls it "Unclear", and gives no time.
 
@@ -219,7 +250,7 @@ The compiler also checks that the program's only file operations are opening fol
 ### What's only tested
 
 - **Listing the folders.** Tests check that every file is found while the folders change, even one that moves straight to a sent or failed folder, and that the survey stops if a named folder vanishes or is replaced. They check which kind of folder a file is in and whether it's ignored, where named folders nest. They also check that no link is followed unless it's named, and that the skipped ones are counted.
-- **Matching files to messages.** Tests cover removing retry marks, choosing a match where several files or messages have matching names, and telling which messages were followed to an unrelated name.
+- **Matching files to messages.** Tests cover removing retry marks, choosing a match where several files or messages have matching names, and telling which messages were followed to an unrelated name. They also read this page's table of old and new names, and run each row.
 - **Dates.** Tests check which date hard links share, and that a message's date is the same in any order of the folders.
 - **Sent and failed mail.** Tests check which message a new file in those folders belongs to, which messages were never seen waiting or were put back, and the path that each is shown under. They compare the states and counts with a model mailer's own records.
 - **The rates, and what the finishing time rests on.** Tests cover timing the listings, working out the rates, and counting the file names, so that a level queue gets no finishing time even if the mailer acts during a listing.

@@ -29,9 +29,9 @@ const one_retry = "0 0 1 1"
 const one_departure_and_arrival = "1 1 0 1"
 
 // Rewrites the only message under a new name, and returns the counts of that interval.
-fn counts_after_rewrite(first: Str, later: Str) -> Text {
+fn counts_after_rewrite(first: Str, later: Str, options: Str = "") -> Text {
   write_file("spool/{first}", "mail")
-  process = survey_while("spool", turn => if turn == 0 {
+  process = survey_while("spool {options}", turn => if turn == 0 {
     write_file("spool/{later}", "mail, tried again")
     remove_file("spool/{first}")
   })
@@ -65,5 +65,16 @@ test "each of README.md's examples is counted as it says" with scenarios {
   expected = if example.is_retry { one_retry } else { one_departure_and_arrival }
   with_tool(() => {
     expect counts_after_rewrite(example.first, example.later) == expected
+  })
+}
+
+test "--retry-mark recognizes the marks that README.md's limits suggest it for" with scenarios {
+  (first, later, options) = each(
+    ("ann.eml", "ann.eml_retry2", "--retry-mark _retry"),
+    ("order-1.eml.retry999", "order-1.eml.retry1000", "--retry-mark .retry"),
+  )
+
+  with_tool(() => {
+    expect counts_after_rewrite(first, later, options) == one_retry
   })
 }
